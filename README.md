@@ -1,0 +1,2 @@
+# trialorders
+Builds trial sequences for a brain study that balance what follows what. SPEC.md describes it.

@@ -1,0 +1,1 @@
+// Builds trial lists for a study that balance what follows what.
