@@ -1,0 +1,26 @@
+import ./samples { design_of }
+
+type Few = Int where 1 <= it <= 6
+type TrialCounts = List<Few> where 1 <= it.size <= 4
+
+test "each participant gets the requested trials" (counts: TrialCounts, seed: u64) {
+  study = build(design_of(counts.map(n => Int(n)), seed), 3)
+  expect study.participants.size == 3
+  for participant in study.participants {
+    expect participant.trials.size == counts.sum()
+    for condition, wanted in counts {
+      expect participant.trials.count(trial => trial.condition == condition) == wanted
+    }
+  }
+}
+
+test "adding participants leaves the earlier lists alone" (counts: TrialCounts, seed: u64) {
+  design = design_of(counts.map(n => Int(n)), seed)
+  expect build(design, 5).participants[..2] == build(design, 2).participants
+}
+
+test "participants and seeds get different orders" {
+  study = build(design_of([16, 16], 1), 2)
+  expect study.participants[0].trials != study.participants[1].trials
+  expect study.participants[0].trials != build(design_of([16, 16], 2), 1).participants[0].trials
+}
