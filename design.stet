@@ -1,37 +1,96 @@
 // What the lab asks for, and the reasons why a request can be refused.
-
-pub type Count = Size where it >= 1
+//
+// The numbers are plain Ints that `Design.check` tests, since a ranged type would stop the C++
+// program's call without saying which field was wrong.
 
 pub data Condition {
   name: Text,
   // How many trials of it each participant gets.
-  trials: Count,
+  trials: Int,
+  // Where its pictures come from. Conditions with the same pool trade them between participants.
+  pool: Text,
+  // How many times a participant sees each of its pictures. This has to divide `trials`.
+  showings: Int = 1,
 }
+
+// Returns how many different pictures a participant sees in this condition.
+pub fn Condition.picture_count(self) -> Int { @trials / @showings }
+
+pub data Picture { name: Text, pool: Text }
 
 // Everything that decides the lists. The number of participants isn't part of it, so that it can't
 // affect anyone's list.
-pub data Design { conditions: List<Condition>, seed: u64 }
+pub data Design { conditions: List<Condition>, pictures: List<Picture>, seed: u64 }
 
-pub type Problem = no_conditions | duplicate_condition(Text) | too_many_trials
+pub data Shortage { pool: Text, needed: Int, available: Int }
+
+pub type Problem =
+  | no_conditions
+  | duplicate_condition(Text)
+  | negative_participants
+  | no_trials(Text)
+  | too_many_trials
+  | uneven_showings(Text)
+  | duplicate_picture(Text)
+  | unused_pool(Text)
+  | too_few_pictures(Shortage)
 
 Problem is Shown {
   fn text(self) -> Text {
     match self {
       :no_conditions => "the design has no conditions"
       :duplicate_condition(name) => "two conditions are named \"{name}\""
+      :negative_participants => "the number of participants is negative"
+      :no_trials(name) => "\"{name}\" needs at least one trial"
       :too_many_trials => "the conditions' trials add up to more than a list can hold"
+      :uneven_showings(name) => "the showings of \"{name}\" must be positive, and divide its trials"
+      :duplicate_picture(name) => "two pictures are named \"{name}\""
+      :unused_pool(pool) => "no condition uses the pictures in pool \"{pool}\""
+      :too_few_pictures(Shortage { pool, needed, available }) =>
+        "pool \"{pool}\" needs {needed.with_noun("picture", "pictures")}, and has {available}"
     }
   }
 }
 
 // Fails with the first thing that's wrong with the design.
 pub fn Design.check(self) fails Problem {
-  if @conditions.is_empty() { fail :no_conditions }
+  check_conditions(@conditions)
+  check_pictures(@conditions, @pictures)
+}
+
+fn check_conditions(conditions: [Condition]) fails Problem {
+  if conditions.is_empty() { fail :no_conditions }
 
   var names = Set<Text>(), total: Size = 0
-  for condition in @conditions {
+  for condition in conditions {
     if names.has(condition.name) { fail :duplicate_condition(condition.name) }
+    if condition.trials < 1 { fail :no_trials(condition.name) }
+    if condition.showings < 1 or condition.trials % condition.showings != 0 {
+      fail :uneven_showings(condition.name)
+    }
+
     names.add(condition.name)
-    total = Size.of(total + condition.trials) else fail :too_many_trials
+    total = Size.of(i128(total) + condition.trials) else fail :too_many_trials
+  }
+}
+
+fn check_pictures(conditions: [Condition], pictures: [Picture]) fails Problem {
+  var needs = Map<Text, Int>()
+  for condition in conditions {
+    needs.get_or_insert(condition.pool, 0) += condition.picture_count()
+  }
+
+  // A picture that's listed twice would be repeated without anyone asking for it, and a misspelled
+  // pool would drop a picture from the study.
+  var names = Set<Text>()
+  for picture in pictures {
+    if names.has(picture.name) { fail :duplicate_picture(picture.name) }
+    if not needs.has(picture.pool) { fail :unused_pool(picture.pool) }
+    names.add(picture.name)
+  }
+
+  for pool, needed in needs {
+    available = pictures.count(picture => picture.pool == pool)
+    if available < needed { fail :too_few_pictures(Shortage { pool, needed, available }) }
   }
 }

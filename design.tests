@@ -1,4 +1,4 @@
-import ./samples { design_of }
+import ./samples { design_of, pool_of }
 
 test "a design needs conditions, each with its own name" {
   expect design_of([]).check() fails :no_conditions
@@ -9,6 +9,31 @@ test "a design needs conditions, each with its own name" {
   expect design.check() fails :duplicate_condition("c0")
 }
 
+test "a condition needs trials" {
+  var design = design_of([1, 2])
+  design.conditions[1].trials = each(0, -1)
+  expect design.check() fails :no_trials("c1")
+}
+
 test "trials that add up to more than a list can hold are refused" {
-  expect design_of([1 << 56, 1]).check() fails :too_many_trials
+  var design = design_of([1, 1])
+  design.conditions[0].trials = each(1 << 56, Int.max_value())
+  expect design.check() fails :too_many_trials
+}
+
+test "conditions that share a pool need enough pictures between them" {
+  var design = Design { ..design_of([4, 6]), pictures: pool_of("all", 9) }
+  expect design.check() fails :too_few_pictures(Shortage { pool: "all", needed: 10, available: 9 })
+  design.conditions[1].showings = 2
+  expect design.check() succeeds
+  design.conditions[1].showings = each(4, 7, 0, -2)
+  expect design.check() fails :uneven_showings("c1")
+}
+
+test "a picture that's listed twice, or that nobody would see, is refused" {
+  var design = design_of([2])
+  design.pictures.push(Picture { name: "all0.png", pool: "all" })
+  expect design.check() fails :duplicate_picture("all0.png")
+  design.pictures[2] = Picture { name: "other.png", pool: "al" }
+  expect design.check() fails :unused_pool("al")
 }

@@ -2,32 +2,71 @@
 
 import random
 import ./design { Design, Problem }
+import ./pictures { Rotation }
 
-pub data Trial {
-  // A position in the design's conditions.
-  condition: Size,
-}
+// Its condition and picture are positions in the design's lists.
+pub data Trial { condition: Size, picture: Size }
 
 pub data Participant { trials: List<Trial> }
 
-pub data Study { participants: List<Participant> }
+// How evenly a condition's pictures were rotated.
+pub data PictureUse {
+  // For each of the design's pictures, how many participants see it in this condition.
+  viewers: List<Int>,
+  // The pool's pictures have equal viewers whenever the participants are a multiple of this.
+  cycle: Int,
+}
+
+pub data Study {
+  participants: List<Participant>,
+  // There's one for each condition.
+  picture_use: List<PictureUse>,
+}
 
 // Builds a list for each participant. Asking for more of them later, with the same design, gives
 // the same lists followed by new ones.
-export fn build(design: Design, participants: Size) -> Study fails Problem {
+export fn build(design: Design, participant_count: Int) -> Study fails Problem {
+  if participant_count < 0 { fail :negative_participants }
   design.check()
-  Study { participants: List.filled_by(participants, number => build_participant(design, number)) }
+  var rng = random.new(design.seed)
+  rotation = Rotation.new(design, edit rng)
+  participants =
+    List.filled_by(participant_count, number => { build_participant(design, rotation, number) })
+
+  picture_use = count_picture_use(design, rotation, participants)
+  Study { participants, picture_use }
 }
 
 // Says what's wrong, in words for the experimenter.
 export fn explain(problem: Problem) -> Text { "{problem}" }
 
-fn build_participant(design: Design, number: Size) -> Participant {
-  var trials = List<Trial>(), rng = random.stream(design.seed, number)
-  for index, condition in design.conditions {
-    trials.grow_by(condition.trials, Trial { condition: index })
+fn build_participant(design: Design, rotation: Rotation, number: Size) -> Participant {
+  // Stream 0 is for what the participants share.
+  var trials = List<Trial>(), rng = random.stream(design.seed, number + 1)
+  for condition, chosen in rotation.pictures_for(number) {
+    for picture in chosen {
+      trials.grow_by(design.conditions[condition].showings, Trial { condition, picture })
+    }
   }
 
   rng.shuffle(edit trials)
   Participant { trials }
+}
+
+fn count_picture_use(
+  design: Design,
+  rotation: Rotation,
+  participants: [Participant],
+) -> List<PictureUse> {
+  var counts = rotation.cycles().map(cycle => {
+    PictureUse { viewers: List.filled(design.pictures.size, 0), cycle }
+  })
+
+  for participant in participants {
+    for (condition, picture) in Set.of(participant.trials.map(t => (t.condition, t.picture))) {
+      counts[condition].viewers[picture] += 1
+    }
+  }
+
+  counts
 }

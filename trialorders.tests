@@ -1,4 +1,4 @@
-import ./samples { design_of }
+import ./samples { design_of, pool_of }
 
 type Few = Int where 1 <= it <= 6
 type TrialCounts = List<Few> where 1 <= it.size <= 4
@@ -23,4 +23,20 @@ test "participants and seeds get different orders" {
   study = build(design_of([16, 16], 1), 2)
   expect study.participants[0].trials != study.participants[1].trials
   expect study.participants[0].trials != build(design_of([16, 16], 2), 1).participants[0].trials
+}
+
+test "a picture is shown as often as its condition asks, and only there" {
+  var design = Design { ..design_of([4, 12]), pictures: pool_of("all", 8) }
+  design.conditions[1].showings = 3
+  study = build(design, 4)
+  for participant in study.participants {
+    for trial in participant.trials {
+      same = participant.trials.filter(other => other.picture == trial.picture)
+      expect same.size == design.conditions[trial.condition].showings
+      expect same.all(other => other.condition == trial.condition)
+    }
+  }
+
+  even = PictureUse { viewers: List.filled(8, 2), cycle: 2 }
+  expect study.picture_use == [even, even]
 }

@@ -1,0 +1,102 @@
+// Tests the built library as a C++ program sees it.
+#include <algorithm>
+#include <cstdlib>
+#include <iostream>
+#include <thread>
+
+#include "trialorders.hpp"
+
+using namespace trialorders;
+
+#define EXPECT(condition)                                                \
+  do {                                                                   \
+    if (!(condition)) {                                                  \
+      std::cerr << "tests.cpp:" << __LINE__ << ": " #condition << "\n";  \
+      std::exit(1);                                                      \
+    }                                                                    \
+  } while (false)
+
+static Design design_of(const std::vector<int64_t> &trials) {
+  Design design{.seed = 2027};
+  for (int64_t count : trials) {
+    design.conditions.push_back({.name = "c" + std::to_string(design.conditions.size()), .trials = count});
+    for (int i = 0; i < count; i++) design.pictures.push_back({.name = std::to_string(design.pictures.size())});
+  }
+  return design;
+}
+
+// Returns all that a participant's list says, in a form that can be compared.
+static std::vector<int64_t> contents(const trialorders_Participant &participant) {
+  std::vector<int64_t> numbers;
+  for (const auto &trial : items(participant.trials)) {
+    numbers.insert(numbers.end(), {trial.condition, trial.picture});
+  }
+  return numbers;
+}
+
+// Returns why the design is refused, or nothing if it isn't.
+static std::string refusal(const Design &design, int64_t participants = 1) {
+  try {
+    Study study(design, participants);
+    return "";
+  } catch (const Error &error) {
+    return error.what();
+  }
+}
+
+static void each_condition_has_its_trials() {
+  Study study(design_of({30, 20, 7}), 4);
+  EXPECT(study.participants().size() == 4);
+  for (const auto &participant : study.participants()) {
+    std::vector<int64_t> counts(3);
+    for (const auto &trial : items(participant.trials)) counts.at(trial.condition)++;
+    EXPECT((counts == std::vector<int64_t>{30, 20, 7}));
+  }
+}
+
+static void more_participants_leave_earlier_lists_alone() {
+  Design design = design_of({30, 20, 7});
+  Study pilot(design, 3), full(design, 12);
+  for (int i = 0; i < 3; i++) EXPECT(contents(pilot.participants()[i]) == contents(full.participants()[i]));
+}
+
+static void pictures_rotate_through_the_conditions() {
+  Study study(design_of({10, 10, 10}), 6);
+  EXPECT(study.picture_use().size() == 3);
+  for (const auto &use : study.picture_use()) {
+    EXPECT(use.cycle == 3 && std::ranges::count(items(use.viewers), 2) == 30);
+  }
+}
+
+static void bad_input_throws_and_the_program_goes_on() {
+  EXPECT(refusal(design_of({})) == "the design has no conditions");
+  EXPECT(refusal(design_of({4, -1})) == "\"c1\" needs at least one trial");
+  EXPECT(refusal(design_of({4}), -1) == "the number of participants is negative");
+  EXPECT(refusal(design_of({4}), int64_t{1} << 50) == "there isn't enough memory for the study");
+  EXPECT(refusal({.conditions = {{"not UTF-8 \xff", 1}}, .pictures = {{"a"}}}) != "");
+  EXPECT(refusal(design_of({4})) == "");
+}
+
+static void a_study_outlives_its_design_and_can_be_moved() {
+  std::vector<Study> studies;
+  for (int i = 0; i < 5; i++) studies.emplace_back(design_of({8, 8}), 1);
+  EXPECT(contents(studies.front().participants()[0]) == contents(studies.back().participants()[0]));
+}
+
+static void threads_can_build_at_the_same_time() {
+  const Design design = design_of({30, 20, 7});
+  const auto expected = contents(Study(design, 8).participants()[7]);
+  std::vector<std::jthread> threads;
+  for (int i = 0; i < 4; i++) {
+    threads.emplace_back([&] { EXPECT(contents(Study(design, 8).participants()[7]) == expected); });
+  }
+}
+
+int main() {
+  each_condition_has_its_trials();
+  more_participants_leave_earlier_lists_alone();
+  pictures_rotate_through_the_conditions();
+  bad_input_throws_and_the_program_goes_on();
+  a_study_outlives_its_design_and_can_be_moved();
+  threads_can_build_at_the_same_time();
+}

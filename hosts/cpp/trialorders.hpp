@@ -1,0 +1,108 @@
+// The library for C++20: a design made of standard types, a study that frees itself, and exceptions
+// in place of status codes. The results are the structs that trialorders.h describes.
+#pragma once
+
+#include <cstdint>
+#include <memory>
+#include <span>
+#include <stdexcept>
+#include <string>
+#include <vector>
+
+// Without this the structs have hidden visibility, and g++ warns of each class that holds one.
+#define STET_HIDES_NOTHING
+#include "trialorders.h"
+
+namespace trialorders {
+
+// Names and pools are UTF-8.
+struct Condition {
+  std::string name;
+  int64_t trials = 0;    // For each participant.
+  std::string pool{};    // Conditions with the same pool trade its pictures between participants.
+  int64_t showings = 1;  // How many times a participant sees each of its pictures.
+};
+
+struct Picture {
+  std::string name;
+  std::string pool{};
+};
+
+struct Design {
+  std::vector<Condition> conditions{};
+  std::vector<Picture> pictures{};
+  uint64_t seed = 0;
+};
+
+// The design was refused, or the call couldn't finish. There are no lists.
+struct Error : std::runtime_error {
+  using std::runtime_error::runtime_error;
+};
+
+// Views one of a study's lists, for as long as the study lives.
+template <class List>
+auto items(const List &list) {
+  return std::span<const std::remove_pointer_t<decltype(list.data)>>(list.data, list.size);
+}
+
+class Study {
+ public:
+  // Builds a list for each participant, or throws Error.
+  Study(const Design &design, int64_t participant_count) {
+    std::vector<trialorders_Condition> conditions;
+    for (const Condition &condition : design.conditions) {
+      conditions.push_back({
+          .name = lend(condition.name),
+          .trials = condition.trials,
+          .pool = lend(condition.pool),
+          .showings = condition.showings,
+      });
+    }
+
+    std::vector<trialorders_Picture> pictures;
+    for (const Picture &picture : design.pictures) {
+      pictures.push_back({.name = lend(picture.name), .pool = lend(picture.pool)});
+    }
+
+    trialorders_Design request = {
+        .conditions = {conditions.data(), conditions.size(), 0},
+        .pictures = {pictures.data(), pictures.size(), 0},
+        .seed = design.seed,
+    };
+    trialorders_StudyOrProblem result;
+    check(trialorders_try_build(heap_.get(), &request, participant_count, &result));
+    if (result.kind == trialorders_StudyOrProblem_failed) {
+      trialorders_Text message;
+      check(trialorders_try_explain(heap_.get(), &result.failed, &message));
+      throw Error(std::string(message.data, message.size));
+    }
+    study_ = result.ok;
+  }
+
+  std::span<const trialorders_Participant> participants() const { return items(study_.participants); }
+
+  // There's one for each condition.
+  std::span<const trialorders_PictureUse> picture_use() const { return items(study_.picture_use); }
+
+ private:
+  struct FreeHeap {
+    void operator()(trialorders_Heap *heap) const {
+      trialorders_free_heap(heap);
+      delete heap;
+    }
+  };
+
+  // A capacity of 0 tells the library that the memory stays ours.
+  static trialorders_Text lend(const std::string &text) { return {text.data(), text.size(), 0}; }
+
+  static void check(trialorders_TryStatus status) {
+    if (status == trialorders_OUT_OF_MEMORY) throw Error("there isn't enough memory for the study");
+    if (status != trialorders_RETURNED) throw Error(trialorders_stopped());
+  }
+
+  // This owns all of study_'s memory. It's behind a pointer because a heap mustn't move.
+  std::unique_ptr<trialorders_Heap, FreeHeap> heap_{new trialorders_Heap{}};
+  trialorders_Study study_{};
+};
+
+}  // namespace trialorders

@@ -1,0 +1,102 @@
+// Rotates pictures among participants.
+//
+// Each pool's pictures are shuffled into a ring, and its conditions take neighboring stretches of
+// it. The ring turns by a fixed step from one participant to the next.
+
+import random
+import ./design { Design }
+
+type Count = Size where it >= 1
+
+type Ring {
+  pictures: List<Size>,
+  // The conditions that draw on this pool, in the order of their stretches.
+  conditions: List<Size>,
+  step: Count,
+}
+
+pub type Rotation { rings: List<Ring>, needs: List<Count> }
+
+// The design has to have passed its check.
+pub fn Rotation.new(design: Design, edit rng: random.Rng) -> Rotation {
+  var pools = Map<Text, Ring>()
+  for index, condition in design.conditions {
+    empty = Ring { pictures: [], conditions: [], step: 1 }
+    pools.get_or_insert(condition.pool, empty).conditions.push(index)
+  }
+
+  for index, picture in design.pictures {
+    edit ring = pools.get(picture.pool) else panic("a checked design uses every pool")
+    ring.pictures.push(index)
+  }
+
+  needs = design.conditions.map(condition => Count(condition.picture_count()))
+  var rings = pools.values()
+  for edit ring in rings {
+    rng.shuffle(edit ring.pictures)
+    ring.step = step_for(ring.pictures.size, ring.conditions.map(condition => needs[condition]))
+  }
+
+  Rotation { rings, needs }
+}
+
+// How many steps are compared, besides the stretches' own sizes.
+const extra_steps = 64
+
+// Returns a step that puts every picture in a condition equally often over a full cycle, and keeps
+// an unfinished cycle close to even.
+fn step_for(ring_size: Count, stretches: [Count]) -> Count {
+  var unit: Int = ring_size
+  for size in stretches { unit = unit.gcd(size) }
+  places = ring_size / unit
+  sizes = Set.of(stretches.map(size => size / unit)).keys()
+
+  // A stretch's own size is the best step for it, and makes a Latin square if all are equal. Steps
+  // near the ring's golden section are fair for stretches of any size.
+  golden = (places * 38).ceil_div(100)
+  steps = sizes + List.filled_by(extra_steps, i => golden + i) + [1]
+  best = steps
+    .filter(step => step.gcd(places) == 1)
+    .min_by(step => sizes.sum(size => unevenness(places, size, step)))
+  unit * (best else panic("a step of 1 reaches every place"))
+}
+
+// Measures how far a picture's use in a stretch strays from its fair share during a cycle.
+fn unevenness(places: Int, size: Int, step: Int) -> Int {
+  var at = 0, lead = 0, most = 0, least = 0
+  for _ in 0..places {
+    lead += if at < size { places - size } else { -size }
+    (most, least) = (max(most, lead), min(least, lead))
+    at = (at + step) % places
+  }
+
+  most - least
+}
+
+// Returns each condition's pictures for a participant, as positions in the design's pictures.
+pub fn Rotation.pictures_for(self, participant: Size) -> List<List<Size>> {
+  var chosen = List.filled(@needs.size, List<Size>())
+  for ring in @rings {
+    var at = participant % ring.pictures.size * ring.step
+    for condition in ring.conditions {
+      for _ in 0..@needs[condition] {
+        chosen[condition].push(ring.pictures[at % ring.pictures.size])
+        at += 1
+      }
+    }
+  }
+
+  chosen
+}
+
+// Returns, for each condition, how many participants it takes to show all of its pool's pictures
+// in it equally often.
+pub fn Rotation.cycles(self) -> List<Int> {
+  var cycles = List.filled(@needs.size, 0)
+  for ring in @rings {
+    cycle = ring.pictures.size / ring.pictures.size.gcd(ring.step)
+    for condition in ring.conditions { cycles[condition] = cycle }
+  }
+
+  cycles
+}

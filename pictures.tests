@@ -1,0 +1,64 @@
+import ./samples { design_of, pool_of }
+
+type Need = Int where 1 <= it <= 9
+type Needs = List<Need> where 1 <= it.size <= 4
+type Spare = Int where 0 <= it <= 7
+
+fn rotation_of(needs: [Int], pool_size: Int) -> Rotation {
+  var rng = random.new(5)
+  Rotation.new(Design { ..design_of(needs), pictures: pool_of("all", pool_size) }, edit rng)
+}
+
+// Returns how many of the first participants see each picture in a condition.
+fn viewers(rotation: Rotation, condition: Int, participants: Int) -> List<Int> {
+  var counts = List.filled(rotation.rings[0].pictures.size, 0)
+  for participant in 0..participants {
+    chosen = rotation.pictures_for(participant)
+    for picture in chosen[condition] { counts[picture] += 1 }
+  }
+
+  counts
+}
+
+fn spread(counts: [Int]) -> Int { (counts.max() else 0) - (counts.min() else 0) }
+
+test "nobody gets a picture twice" (needs: Needs, spare: Spare, participant: Size) {
+  chosen = rotation_of(needs.map(n => Int(n)), needs.sum() + spare).pictures_for(participant)
+  for condition, need in needs { expect chosen[condition].size == need }
+  expect Set.of(chosen.flat_map(pictures => pictures)).size == needs.sum()
+}
+
+test "a full cycle shows every picture equally often in a condition" (needs: Needs, spare: Spare) {
+  rotation = rotation_of(needs.map(n => Int(n)), needs.sum() + spare)
+  for condition, cycle in rotation.cycles() {
+    expect spread(viewers(rotation, condition, cycle)) == 0
+  }
+}
+
+test "equal conditions make a Latin square" {
+  rotation = rotation_of([5, 5, 5], 15)
+  expect rotation.cycles() == [3, 3, 3]
+  expect viewers(rotation, each(0..3), 3) == List.filled(15, 1)
+}
+
+test "equal conditions are even to within one after any number of participants" {
+  rotation = rotation_of([4, 4, 4], each(12, 13, 18))
+  expect spread(viewers(rotation, each(0..3), each(1..8))) <= 1
+}
+
+test "unequal conditions are fairly even partway through a long cycle" {
+  rotation = rotation_of(each([1, 50, 50], [20, 33, 48]), 101)
+  expect spread(viewers(rotation, each(0..3), 20)) <= 3
+}
+
+test "a condition only gets pictures from its own pool" {
+  var design = Design { ..design_of([2, 3]), pictures: pool_of("faces", 5) + pool_of("houses", 3) }
+  design.conditions[0].pool = "houses"
+  design.conditions[1].pool = "faces"
+  var rng = random.new(5)
+  rotation = Rotation.new(design, edit rng)
+  expect rotation.cycles() == [3, 5]
+
+  chosen = rotation.pictures_for(each(0..6))
+  expect chosen[0].all(picture => picture >= 5) and chosen[1].all(picture => picture < 5)
+}
