@@ -18,9 +18,19 @@ pub fn Condition.picture_count(self) -> Int { @trials / @showings }
 
 pub data Picture { name: Text, pool: Text }
 
+// A rest of `ms` milliseconds comes after each block of `every` trials, apart from the last block.
+pub data Rests { every: Int, ms: Int }
+
 // Everything that decides the lists. The number of participants isn't part of it, so that it can't
 // affect anyone's list.
-pub data Design { conditions: List<Condition>, pictures: List<Picture>, seed: u64 }
+pub data Design {
+  conditions: List<Condition>,
+  pictures: List<Picture>,
+  rests: Rests? = none,
+  // The pauses that can come before a trial. List one twice to have it twice as often.
+  pauses_ms: List<Int> = [],
+  seed: u64,
+}
 
 pub data Shortage { pool: Text, needed: Int, available: Int }
 
@@ -34,6 +44,8 @@ pub type Problem =
   | duplicate_picture(Text)
   | unused_pool(Text)
   | too_few_pictures(Shortage)
+  | empty_blocks
+  | negative_time
 
 Problem is Shown {
   fn text(self) -> Text {
@@ -48,6 +60,8 @@ Problem is Shown {
       :unused_pool(pool) => "no condition uses the pictures in pool \"{pool}\""
       :too_few_pictures(Shortage { pool, needed, available }) =>
         "pool \"{pool}\" needs {needed.with_noun("picture", "pictures")}, and has {available}"
+      :empty_blocks => "there has to be at least one trial between rests"
+      :negative_time => "a rest or a pause has a negative length"
     }
   }
 }
@@ -56,6 +70,11 @@ Problem is Shown {
 pub fn Design.check(self) fails Problem {
   check_conditions(@conditions)
   check_pictures(@conditions, @pictures)
+  if @pauses_ms.any(ms => ms < 0) { fail :negative_time }
+  if @rests is some(rests) {
+    if rests.every < 1 { fail :empty_blocks }
+    if rests.ms < 0 { fail :negative_time }
+  }
 }
 
 fn check_conditions(conditions: [Condition]) fails Problem {

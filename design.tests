@@ -37,3 +37,11 @@ test "a picture that's listed twice, or that nobody would see, is refused" {
   design.pictures[2] = Picture { name: "other.png", pool: "al" }
   expect design.check() fails :unused_pool("al")
 }
+
+test "blocks have trials, and times aren't negative" {
+  design = design_of([2])
+  expect Design { ..design, rests: Rests { every: 1, ms: 0 }, pauses_ms: [0] }.check() succeeds
+  expect Design { ..design, rests: Rests { every: 0, ms: 5 } }.check() fails :empty_blocks
+  expect Design { ..design, rests: Rests { every: 1, ms: -1 } }.check() fails :negative_time
+  expect Design { ..design, pauses_ms: [5, -1] }.check() fails :negative_time
+}

@@ -3,9 +3,8 @@
 import random
 import ./design { Design, Problem }
 import ./pictures { Rotation }
-
-// Its condition and picture are positions in the design's lists.
-pub data Trial { condition: Size, picture: Size }
+import ./timing
+import ./trial { Stimulus, Trial }
 
 pub data Participant { trials: List<Trial> }
 
@@ -30,8 +29,10 @@ export fn build(design: Design, participant_count: Int) -> Study fails Problem {
   design.check()
   var rng = random.new(design.seed)
   rotation = Rotation.new(design, edit rng)
-  participants =
-    List.filled_by(participant_count, number => { build_participant(design, rotation, number) })
+  pauses = timing.pause_ring(design, edit rng)
+  participants = List.filled_by(participant_count, number => {
+    build_participant(design, rotation, pauses, number)
+  })
 
   picture_use = count_picture_use(design, rotation, participants)
   Study { participants, picture_use }
@@ -40,17 +41,22 @@ export fn build(design: Design, participant_count: Int) -> Study fails Problem {
 // Says what's wrong, in words for the experimenter.
 export fn explain(problem: Problem) -> Text { "{problem}" }
 
-fn build_participant(design: Design, rotation: Rotation, number: Size) -> Participant {
+fn build_participant(
+  design: Design,
+  rotation: Rotation,
+  pauses: [Int],
+  number: Size,
+) -> Participant {
   // Stream 0 is for what the participants share.
-  var trials = List<Trial>(), rng = random.stream(design.seed, number + 1)
+  var order = List<Stimulus>(), rng = random.stream(design.seed, number + 1)
   for condition, chosen in rotation.pictures_for(number) {
     for picture in chosen {
-      trials.grow_by(design.conditions[condition].showings, Trial { condition, picture })
+      order.grow_by(design.conditions[condition].showings, Stimulus { condition, picture })
     }
   }
 
-  rng.shuffle(edit trials)
-  Participant { trials }
+  rng.shuffle(edit order)
+  Participant { trials: timing.add_timing(design, order, pauses, number, edit rng) }
 }
 
 fn count_picture_use(

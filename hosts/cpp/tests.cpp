@@ -17,7 +17,7 @@ using namespace trialorders;
   } while (false)
 
 static Design design_of(const std::vector<int64_t> &trials) {
-  Design design{.seed = 2027};
+  Design design{.rests = Rests{.every = 25, .ms = 30000}, .pauses_ms = {500, 1500}, .seed = 2027};
   for (int64_t count : trials) {
     design.conditions.push_back({.name = "c" + std::to_string(design.conditions.size()), .trials = count});
     for (int i = 0; i < count; i++) design.pictures.push_back({.name = std::to_string(design.pictures.size())});
@@ -29,7 +29,7 @@ static Design design_of(const std::vector<int64_t> &trials) {
 static std::vector<int64_t> contents(const trialorders_Participant &participant) {
   std::vector<int64_t> numbers;
   for (const auto &trial : items(participant.trials)) {
-    numbers.insert(numbers.end(), {trial.condition, trial.picture});
+    numbers.insert(numbers.end(), {trial.condition, trial.picture, trial.rest_ms.is_some, trial.pause_ms});
   }
   return numbers;
 }
@@ -68,6 +68,18 @@ static void pictures_rotate_through_the_conditions() {
   }
 }
 
+static void rests_and_pauses_are_inserted() {
+  Study study(design_of({30, 30}), 1);
+  int64_t at = 0, paused_ms = 0;
+  for (const auto &trial : items(study.participants()[0].trials)) {
+    EXPECT(trial.rest_ms.is_some == (at == 25 || at == 50));
+    EXPECT(!trial.rest_ms.is_some || trial.rest_ms.value == 30000);
+    paused_ms += trial.pause_ms;
+    at++;
+  }
+  EXPECT(paused_ms == 60 * 1000);
+}
+
 static void bad_input_throws_and_the_program_goes_on() {
   EXPECT(refusal(design_of({})) == "the design has no conditions");
   EXPECT(refusal(design_of({4, -1})) == "\"c1\" needs at least one trial");
@@ -96,6 +108,7 @@ int main() {
   each_condition_has_its_trials();
   more_participants_leave_earlier_lists_alone();
   pictures_rotate_through_the_conditions();
+  rests_and_pauses_are_inserted();
   bad_input_throws_and_the_program_goes_on();
   a_study_outlives_its_design_and_can_be_moved();
   threads_can_build_at_the_same_time();

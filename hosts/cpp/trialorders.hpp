@@ -4,6 +4,7 @@
 
 #include <cstdint>
 #include <memory>
+#include <optional>
 #include <span>
 #include <stdexcept>
 #include <string>
@@ -28,9 +29,14 @@ struct Picture {
   std::string pool{};
 };
 
+// A rest of `ms` milliseconds comes after each block of `every` trials, apart from the last block.
+using Rests = trialorders_Rests;
+
 struct Design {
   std::vector<Condition> conditions{};
   std::vector<Picture> pictures{};
+  std::optional<Rests> rests{};
+  std::vector<int64_t> pauses_ms{};  // List a pause twice to have it twice as often.
   uint64_t seed = 0;
 };
 
@@ -64,9 +70,12 @@ class Study {
       pictures.push_back({.name = lend(picture.name), .pool = lend(picture.pool)});
     }
 
+    std::vector<int64_t> pauses_ms = design.pauses_ms;
     trialorders_Design request = {
         .conditions = {conditions.data(), conditions.size(), 0},
         .pictures = {pictures.data(), pictures.size(), 0},
+        .rests = {.is_some = design.rests.has_value(), .value = design.rests.value_or(Rests{})},
+        .pauses_ms = {pauses_ms.data(), pauses_ms.size(), 0},
         .seed = design.seed,
     };
     trialorders_StudyOrProblem result;
