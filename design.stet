@@ -3,6 +3,8 @@
 // The numbers are plain Ints that `Design.check` tests, since a ranged type would stop the C++
 // program's call without saying which field was wrong.
 
+import ./spacing { Rule }
+
 pub data Condition {
   name: Text,
   // How many trials of it each participant gets.
@@ -26,6 +28,7 @@ pub data Rests { every: Int, ms: Int }
 pub data Design {
   conditions: List<Condition>,
   pictures: List<Picture>,
+  rules: List<Rule> = [],
   rests: Rests? = none,
   // The pauses that can come before a trial. List one twice to have it twice as often.
   pauses_ms: List<Int> = [],
@@ -33,6 +36,9 @@ pub data Design {
 }
 
 pub data Shortage { pool: Text, needed: Int, available: Int }
+
+// The search gave up on this participant, and its best order still broke this rule.
+pub data Impasse { participant: Size, rule: Size }
 
 pub type Problem =
   | no_conditions
@@ -46,6 +52,8 @@ pub type Problem =
   | too_few_pictures(Shortage)
   | empty_blocks
   | negative_time
+  | bad_rule(Size)
+  | no_order_found(Impasse)
 
 Problem is Shown {
   fn text(self) -> Text {
@@ -62,6 +70,8 @@ Problem is Shown {
         "pool \"{pool}\" needs {needed.with_noun("picture", "pictures")}, and has {available}"
       :empty_blocks => "there has to be at least one trial between rests"
       :negative_time => "a rest or a pause has a negative length"
+      :bad_rule(rule) => "rules[{rule}] has to name existing conditions, and at least one trial"
+      :no_order_found(Impasse { participant, rule }) => "found no order for participant {participant} that keeps rules[{rule}], which may be impossible"
     }
   }
 }
@@ -70,6 +80,10 @@ Problem is Shown {
 pub fn Design.check(self) fails Problem {
   check_conditions(@conditions)
   check_pictures(@conditions, @pictures)
+  for index, rule in @rules {
+    if not rule.spacing.is_well_formed(@conditions.size) { fail :bad_rule(index) }
+  }
+
   if @pauses_ms.any(ms => ms < 0) { fail :negative_time }
   if @rests is some(rests) {
     if rests.every < 1 { fail :empty_blocks }

@@ -1,4 +1,4 @@
-import ./samples { design_of, pool_of }
+import ./samples { design_of, gap, max_run, picture_gap, pool_of }
 
 test "a design needs conditions, each with its own name" {
   expect design_of([]).check() fails :no_conditions
@@ -44,4 +44,16 @@ test "blocks have trials, and times aren't negative" {
   expect Design { ..design, rests: Rests { every: 0, ms: 5 } }.check() fails :empty_blocks
   expect Design { ..design, rests: Rests { every: 1, ms: -1 } }.check() fails :negative_time
   expect Design { ..design, pauses_ms: [5, -1] }.check() fails :negative_time
+}
+
+test "a rule names real conditions and at least one trial" {
+  rule = each(
+    max_run(2, 1),
+    max_run(0, 0),
+    gap(-1, 0, 1),
+    gap(2, 0, 1),
+    gap(0, -1, 1),
+    picture_gap(1, -3),
+  )
+  expect Design { ..design_of([2, 2]), rules: [gap(1, 1, 1), rule] }.check() fails :bad_rule(1)
 }

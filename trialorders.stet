@@ -1,12 +1,17 @@
 // Builds trial lists for a study that balance what follows what.
 
 import random
-import ./design { Design, Problem }
+import ./design { Design, Impasse, Problem }
 import ./pictures { Rotation }
+import ./spacing { Breach, find_breaches }
 import ./timing
 import ./trial { Stimulus, Trial }
 
-pub data Participant { trials: List<Trial> }
+pub data Participant {
+  trials: List<Trial>,
+  // Each place where a preferred rule couldn't be kept.
+  breaches: List<Breach>,
+}
 
 // How evenly a condition's pictures were rotated.
 pub data PictureUse {
@@ -30,9 +35,13 @@ export fn build(design: Design, participant_count: Int) -> Study fails Problem {
   var rng = random.new(design.seed)
   rotation = Rotation.new(design, edit rng)
   pauses = timing.pause_ring(design, edit rng)
-  participants = List.filled_by(participant_count, number => {
-    build_participant(design, rotation, pauses, number)
-  })
+
+  // Reserving first refuses an absurd count at once, before it has filled the machine's memory.
+  var participants = List<Participant>()
+  participants.reserve(participant_count)
+  for number in 0..participant_count {
+    participants.push(build_participant(design, rotation, pauses, number))
+  }
 
   picture_use = count_picture_use(design, rotation, participants)
   Study { participants, picture_use }
@@ -56,7 +65,14 @@ fn build_participant(
   }
 
   rng.shuffle(edit order)
-  Participant { trials: timing.add_timing(design, order, pauses, number, edit rng) }
+  trials = timing.add_timing(design, order, pauses, number, edit rng)
+  breaches = find_breaches(design.rules, trials)
+  if breaches.first_where(breach => design.rules[breach.rule].strength is :required)
+      is some(breach) {
+    fail Problem.no_order_found(Impasse { participant: number, rule: breach.rule })
+  }
+
+  Participant { trials, breaches }
 }
 
 fn count_picture_use(

@@ -1,4 +1,4 @@
-import ./samples { design_of, pool_of }
+import ./samples { design_of, max_run, pool_of, preferred }
 
 type Few = Int where 1 <= it <= 6
 type TrialCounts = List<Few> where 1 <= it.size <= 4
@@ -39,4 +39,12 @@ test "a picture is shown as often as its condition asks, and only there" {
 
   even = PictureUse { viewers: List.filled(8, 2), cycle: 2 }
   expect study.picture_use == [even, even]
+}
+
+test "a rule that can't be kept is refused if required, and itemized if preferred" {
+  design = Design { ..design_of([3]), rules: [max_run(0, 3), max_run(0, 2)] }
+  expect build(design, 2) fails :no_order_found(Impasse { participant: 0, rule: 1 })
+
+  relaxed = Design { ..design, rules: [max_run(0, 3), preferred(max_run(0, 2))] }
+  expect build(relaxed, 1).participants[0].breaches == [Breach { rule: 1, trial: 2 }]
 }

@@ -80,6 +80,17 @@ static void rests_and_pauses_are_inserted() {
   EXPECT(paused_ms == 60 * 1000);
 }
 
+static void an_impossible_rule_is_refused_or_itemized() {
+  Design design = design_of({3});
+  design.rules = {picture_gap(0, 5), max_run(0, 2)};
+  EXPECT(refusal(design) == "found no order for participant 0 that keeps rules[1], which may be impossible");
+
+  design.rules[1] = preferred(design.rules[1]);
+  Study study(design, 1);
+  auto breaches = items(study.participants()[0].breaches);
+  EXPECT(breaches.size() == 1 && breaches[0].rule == 1 && breaches[0].trial == 2);
+}
+
 static void bad_input_throws_and_the_program_goes_on() {
   EXPECT(refusal(design_of({})) == "the design has no conditions");
   EXPECT(refusal(design_of({4, -1})) == "\"c1\" needs at least one trial");
@@ -109,6 +120,7 @@ int main() {
   more_participants_leave_earlier_lists_alone();
   pictures_rotate_through_the_conditions();
   rests_and_pauses_are_inserted();
+  an_impossible_rule_is_refused_or_itemized();
   bad_input_throws_and_the_program_goes_on();
   a_study_outlives_its_design_and_can_be_moved();
   threads_can_build_at_the_same_time();

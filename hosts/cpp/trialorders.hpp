@@ -29,12 +29,40 @@ struct Picture {
   std::string pool{};
 };
 
+// Rules are required unless they go through `preferred`. A condition is a position in the design's.
+using Rule = trialorders_Rule;
+
+// At most this many trials of the condition come in a row.
+inline Rule max_run(int64_t condition, int64_t trials) {
+  return {{.kind = trialorders_Spacing_max_run, .max_run = {.condition = condition, .trials = trials}},
+          trialorders_Strength_required};
+}
+
+// At least this many trials come between a trial of `first` and any later one of `second`.
+inline Rule gap(int64_t first, int64_t second, int64_t trials) {
+  return {{.kind = trialorders_Spacing_gap, .gap = {.first = first, .second = second, .trials = trials}},
+          trialorders_Strength_required};
+}
+
+// At least this many trials come between two showings of one of the condition's pictures.
+inline Rule picture_gap(int64_t condition, int64_t trials) {
+  return {{.kind = trialorders_Spacing_picture_gap, .picture_gap = {.condition = condition, .trials = trials}},
+          trialorders_Strength_required};
+}
+
+// The rule is kept where possible, and a participant's `breaches` has each place where it wasn't.
+inline Rule preferred(Rule rule) {
+  rule.strength = trialorders_Strength_preferred;
+  return rule;
+}
+
 // A rest of `ms` milliseconds comes after each block of `every` trials, apart from the last block.
 using Rests = trialorders_Rests;
 
 struct Design {
   std::vector<Condition> conditions{};
   std::vector<Picture> pictures{};
+  std::vector<Rule> rules{};
   std::optional<Rests> rests{};
   std::vector<int64_t> pauses_ms{};  // List a pause twice to have it twice as often.
   uint64_t seed = 0;
@@ -70,10 +98,12 @@ class Study {
       pictures.push_back({.name = lend(picture.name), .pool = lend(picture.pool)});
     }
 
+    std::vector<Rule> rules = design.rules;
     std::vector<int64_t> pauses_ms = design.pauses_ms;
     trialorders_Design request = {
         .conditions = {conditions.data(), conditions.size(), 0},
         .pictures = {pictures.data(), pictures.size(), 0},
+        .rules = {rules.data(), rules.size(), 0},
         .rests = {.is_some = design.rests.has_value(), .value = design.rests.value_or(Rests{})},
         .pauses_ms = {pauses_ms.data(), pauses_ms.size(), 0},
         .seed = design.seed,
