@@ -35,6 +35,11 @@ pub data Design {
   seed: u64,
 }
 
+pub fn Design.trial_count(self) -> Int { @conditions.sum(condition => condition.trials) }
+
+// Returns the number of trials between rests. Only the last block can be shorter.
+pub fn Design.block_size(self) -> Int { min(@rests?.every else Int.max_value(), @trial_count()) }
+
 pub data Shortage { pool: Text, needed: Int, available: Int }
 
 // The search gave up on this participant, and its best order still broke this rule.

@@ -1,14 +1,22 @@
 // Builds trial lists for a study that balance what follows what.
 
 import random
+import ./balance { Balance }
 import ./design { Design, Impasse, Problem }
 import ./pictures { Rotation }
+import ./shares
 import ./spacing { Breach, find_breaches }
 import ./timing
 import ./trial { Stimulus, Trial }
 
+// What one participant gets of a condition.
+pub data Tally { trials: Int, mean_pause_ms: F64 }
+
 pub data Participant {
   trials: List<Trial>,
+  // There's one for each condition.
+  tallies: List<Tally>,
+  balance: Balance,
   // Each place where a preferred rule couldn't be kept.
   breaches: List<Breach>,
 }
@@ -23,56 +31,85 @@ pub data PictureUse {
 
 pub data Study {
   participants: List<Participant>,
+  // All of the participants' pairs together.
+  balance: Balance,
   // There's one for each condition.
   picture_use: List<PictureUse>,
 }
+
+// What's worked out once from a design, for all of its participants.
+data Plan { rotation: Rotation, pauses: List<Int>, shares: List<F64> }
 
 // Builds a list for each participant. Asking for more of them later, with the same design, gives
 // the same lists followed by new ones.
 export fn build(design: Design, participant_count: Int) -> Study fails Problem {
   if participant_count < 0 { fail :negative_participants }
   design.check()
-  var rng = random.new(design.seed)
-  rotation = Rotation.new(design, edit rng)
-  pauses = timing.pause_ring(design, edit rng)
+  plan = plan_for(design)
 
   // Reserving first refuses an absurd count at once, before it has filled the machine's memory.
-  var participants = List<Participant>()
+  var participants = List<Participant>(), pair_counts = List.filled(plan.shares.size, 0)
   participants.reserve(participant_count)
   for number in 0..participant_count {
-    participants.push(build_participant(design, rotation, pauses, number))
+    participant = build_participant(design, plan, number)
+    for cell, pair in participant.balance.pairs { pair_counts[cell] += pair.count }
+    participants.push(participant)
   }
 
-  picture_use = count_picture_use(design, rotation, participants)
-  Study { participants, picture_use }
+  group = balance.audit(pair_counts, design.conditions.size, plan.shares, participant_count)
+  picture_use = count_picture_use(design, plan.rotation, participants)
+  Study { participants, balance: group, picture_use }
 }
 
 // Says what's wrong, in words for the experimenter.
 export fn explain(problem: Problem) -> Text { "{problem}" }
 
-fn build_participant(
-  design: Design,
-  rotation: Rotation,
-  pauses: [Int],
-  number: Size,
-) -> Participant {
-  // Stream 0 is for what the participants share.
+fn plan_for(design: Design) -> Plan {
+  var rng = random.new(design.seed)
+  rotation = Rotation.new(design, edit rng)
+  Plan { rotation, pauses: timing.pause_ring(design, edit rng), shares: shares.fair_shares(design) }
+}
+
+fn build_participant(design: Design, plan: Plan, number: Size) -> Participant {
+  // Stream 0 is the plan's.
   var order = List<Stimulus>(), rng = random.stream(design.seed, number + 1)
-  for condition, chosen in rotation.pictures_for(number) {
+  for condition, chosen in plan.rotation.pictures_for(number) {
     for picture in chosen {
       order.grow_by(design.conditions[condition].showings, Stimulus { condition, picture })
     }
   }
 
   rng.shuffle(edit order)
-  trials = timing.add_timing(design, order, pauses, number, edit rng)
-  breaches = find_breaches(design.rules, trials)
-  if breaches.first_where(breach => design.rules[breach.rule].strength is :required)
-      is some(breach) {
-    fail Problem.no_order_found(Impasse { participant: number, rule: breach.rule })
+  inspect(design, plan, number, timing.add_timing(design, order, plan.pauses, number, edit rng))
+}
+
+// Checks and audits a finished list, without relying on how it was made.
+fn inspect(design: Design, plan: Plan, number: Size, take trials: List<Trial>) -> Participant {
+  size = design.conditions.size
+  tallies = List.filled_by(size, condition => tally(trials, condition))
+  for index, condition in design.conditions {
+    if tallies[index].trials != condition.trials { panic("a list gained or lost a trial") }
   }
 
-  Participant { trials, breaches }
+  breaches = find_breaches(design.rules, trials)
+  for breach in breaches {
+    if design.rules[breach.rule].strength is :required {
+      fail Problem.no_order_found(Impasse { participant: number, rule: breach.rule })
+    }
+  }
+
+  own = balance.audit(balance.count_pairs(trials, size), size, plan.shares, 1)
+  Participant { trials, tallies, balance: own, breaches }
+}
+
+fn tally(trials: [Trial], condition: Int) -> Tally {
+  count = trials.count(trial => trial.condition == condition)
+  var paused_ms = 0.0
+  for trial in trials {
+    if trial.condition == condition { paused_ms += F64(trial.pause_ms) }
+  }
+
+  Tally { trials: count, mean_pause_ms: paused_ms / F64(count) }
 }
 
 fn count_picture_use(

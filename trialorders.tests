@@ -1,3 +1,4 @@
+import ./design { Rests }
 import ./samples { design_of, max_run, pool_of, preferred }
 
 type Few = Int where 1 <= it <= 6
@@ -47,4 +48,44 @@ test "a rule that can't be kept is refused if required, and itemized if preferre
 
   relaxed = Design { ..design, rules: [max_run(0, 3), preferred(max_run(0, 2))] }
   expect build(relaxed, 1).participants[0].breaches == [Breach { rule: 1, trial: 2 }]
+}
+
+test "the audit's counts are those of the lists" (counts: TrialCounts, length: Few, seed: u64) {
+  design = Design {
+    ..design_of(counts.map(n => Int(n)), seed),
+    rests: Rests { every: length, ms: 0 },
+  }
+
+  study = build(design, 3)
+  expect study.balance.pairs.size == counts.size * counts.size
+  for cell, pair in study.balance.pairs {
+    var total = 0
+    for participant in study.participants {
+      var count = 0
+      for block in participant.trials.chunks(length) {
+        for at in 1..block.size {
+          if (block[at - 1].condition, block[at].condition) == (pair.first, pair.second) {
+            count += 1
+          }
+        }
+      }
+
+      expect participant.balance.pairs[cell].count == count
+      total += count
+    }
+
+    expect pair.count == total
+  }
+}
+
+test "the audit shows each condition's trials and mean pause" {
+  study = build(Design { ..design_of([4, 2]), pauses_ms: [100, 201] }, 1)
+  expect study.participants[0].tallies
+    == [Tally { trials: 4, mean_pause_ms: 150.5 }, Tally { trials: 2, mean_pause_ms: 150.5 }]
+}
+
+test "a study with no participants is empty, and has nothing out of balance" {
+  study = build(design_of([4, 2]), 0)
+  expect study.participants.is_empty() and study.balance.imbalances.is_empty()
+  expect build(design_of([4, 2]), -1) fails :negative_participants
 }

@@ -120,6 +120,9 @@ class Study {
 
   std::span<const trialorders_Participant> participants() const { return items(study_.participants); }
 
+  // All of the participants' pairs together.
+  const trialorders_Balance &balance() const { return study_.balance; }
+
   // There's one for each condition.
   std::span<const trialorders_PictureUse> picture_use() const { return items(study_.picture_use); }
 

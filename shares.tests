@@ -1,0 +1,43 @@
+import ./design { Rests }
+import ./samples { design_of, gap, max_run, picture_gap, preferred }
+
+// Returns the ideal counts for a number of participants, which is chosen to make them whole.
+fn ideals(design: Design, participants: Int = 1) -> List<F64> {
+  fair_shares(design).map(share => times(share, participants))
+}
+
+test "with no rules, a pair's share follows both conditions' trials" {
+  expect ideals(design_of([5, 5]), 4) == [9.0, 9.0, 9.0, 9.0]
+  expect ideals(design_of([6, 2]), 16) == [63.0, 21.0, 21.0, 7.0]
+}
+
+test "pairs that a rest splits aren't shared out" {
+  design = design_of([6, 6])
+  expect ideals(Design { ..design, rests: Rests { every: 3, ms: 0 } }) == [2.0, 2.0, 2.0, 2.0]
+  expect ideals(Design { ..design, rests: Rests { every: 1, ms: 0 } }) == [0.0, 0.0, 0.0, 0.0]
+}
+
+test "a pair that's ruled out gives its share to the others" {
+  // Each of 20 targets is followed by a standard, which leaves 60 standards to follow standards.
+  var oddball = design_of([80, 20])
+  oddball.conditions[1].showings = 20
+  oddball.rules = [each(gap(1, 1, 2), max_run(1, 1), preferred(max_run(1, 1)), picture_gap(1, 1))]
+  expect ideals(oddball, 100) == [5940.0, 1980.0, 1980.0, 0.0]
+}
+
+test "a gap rules out a pair in one direction" {
+  expect ideals(Design { ..design_of([4, 4, 4]), rules: [gap(0, 1, 1)] }, 12)
+    == [22.0, 0.0, 22.0, 11.0, 22.0, 11.0, 11.0, 22.0, 11.0]
+}
+
+test "a rule that only limits a pair doesn't change the shares" {
+  design = design_of([6, 2])
+  expect ideals(Design { ..design, rules: [max_run(0, 2), picture_gap(1, 3)] }) == ideals(design)
+}
+
+test "a forced order has its own counts as its shares" {
+  rules = [max_run(0, 1), max_run(1, 1)]
+  expect ideals(Design { ..design_of([3, 2]), rules }) == [0.0, 2.0, 2.0, 0.0]
+  expect ideals(design_of([1, 1]), 2) == [0.0, 1.0, 1.0, 0.0]
+  expect ideals(design_of([1])) == [0.0]
+}
