@@ -1,8 +1,9 @@
 // Designs that several modules' tests start from.
 
-import ./design { Condition, Design, Picture }
+import random
+import ./design { Condition, Design, Picture, Rests }
 import ./spacing { Gap, MaxRun, PictureGap, Rule }
-import ./trial { Trial }
+import ./trial { Stimulus, Trial }
 
 pub fn pool_of(pool: Str, size: Int) -> List<Picture> {
   List.filled_by(size, i => Picture { name: "{pool}{i}.png", pool })
@@ -44,4 +45,47 @@ pub fn trials_of(letters: Str) -> List<Trial> {
   }
 
   trials
+}
+
+pub type Few = Int where 1 <= it <= 3
+pub type Kind = run | gap | picture
+pub data SmallCondition { pictures: Few, showings: Few }
+pub data SmallRule { kind: Kind, first: Few, second: Few, trials: Few, is_preferred: Bool }
+pub type SmallConditions = List<SmallCondition> where 1 <= it.size <= 3
+pub type SmallRules = List<SmallRule> where it.size <= 3
+pub type SmallBlock = Int where 1 <= it <= 12
+
+// A well-formed design with every feature, for tests to generate. Its rules may be impossible.
+pub data SmallCase { conditions: SmallConditions, rules: SmallRules, block: SmallBlock?, seed: u64 }
+
+pub fn SmallCase.design(self) -> Design {
+  var design = design_of(@conditions.map(small => small.pictures * small.showings), @seed)
+  for index, small in @conditions { design.conditions[index].showings = small.showings }
+  for small in @rules {
+    (first, second) = (small.first % @conditions.size, small.second % @conditions.size)
+    rule = match small.kind {
+      :run => max_run(first, small.trials)
+      :gap => gap(first, second, small.trials)
+      :picture => picture_gap(first, small.trials)
+    }
+
+    design.rules.push(if small.is_preferred { preferred(rule) } else { rule })
+  }
+
+  design.rests = @block.map(size => Rests { every: size, ms: 9000 })
+  design.pauses_ms = [500, 750, 1000]
+  design
+}
+
+pub fn SmallCase.shuffled_order(self) -> List<Stimulus> {
+  var order = List<Stimulus>(), picture = 0, rng = random.new(@seed)
+  for condition, small in @conditions {
+    for _ in 0..small.pictures {
+      order.grow_by(small.showings, Stimulus { condition, picture })
+      picture += 1
+    }
+  }
+
+  rng.shuffle(edit order)
+  order
 }
