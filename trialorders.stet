@@ -4,6 +4,7 @@ import random
 import ./balance { Balance }
 import ./design { Design, Impasse, Problem }
 import ./pictures { Rotation }
+import ./search
 import ./shares
 import ./spacing { Breach, find_breaches }
 import ./timing
@@ -40,6 +41,9 @@ pub data Study {
 // What's worked out once from a design, for all of its participants.
 data Plan { rotation: Rotation, pauses: List<Int>, shares: List<F64> }
 
+// All that a list can depend on of the earlier participants. Nothing here tells of later ones.
+data History { participants: Size = 0, pair_counts: List<Int>, last_order: List<Stimulus> = [] }
+
 // Builds a list for each participant. Asking for more of them later, with the same design, gives
 // the same lists followed by new ones.
 export fn build(design: Design, participant_count: Int) -> Study fails Problem {
@@ -48,15 +52,16 @@ export fn build(design: Design, participant_count: Int) -> Study fails Problem {
   plan = plan_for(design)
 
   // Reserving first refuses an absurd count at once, before it has filled the machine's memory.
-  var participants = List<Participant>(), pair_counts = List.filled(plan.shares.size, 0)
+  var participants = List<Participant>()
   participants.reserve(participant_count)
-  for number in 0..participant_count {
-    participant = build_participant(design, plan, number)
-    for cell, pair in participant.balance.pairs { pair_counts[cell] += pair.count }
+  var history = History { pair_counts: List.filled(plan.shares.size, 0) }
+  for _ in 0..participant_count {
+    (participant, next) = next_participant(design, plan, history)
     participants.push(participant)
+    history = next
   }
 
-  group = balance.audit(pair_counts, design.conditions.size, plan.shares, participant_count)
+  group = balance.audit(history.pair_counts, design.conditions.size, plan.shares, participant_count)
   picture_use = count_picture_use(design, plan.rotation, participants)
   Study { participants, balance: group, picture_use }
 }
@@ -70,17 +75,26 @@ fn plan_for(design: Design) -> Plan {
   Plan { rotation, pauses: timing.pause_ring(design, edit rng), shares: shares.fair_shares(design) }
 }
 
-fn build_participant(design: Design, plan: Plan, number: Size) -> Participant {
+fn next_participant(design: Design, plan: Plan, history: History) -> (Participant, History) {
   // Stream 0 is the plan's.
-  var order = List<Stimulus>(), rng = random.stream(design.seed, number + 1)
-  for condition, chosen in plan.rotation.pictures_for(number) {
-    for picture in chosen {
-      order.grow_by(design.conditions[condition].showings, Stimulus { condition, picture })
-    }
+  number = history.participants
+  var rng = random.stream(design.seed, number + 1), slots = List<Size>()
+  var pictures = plan.rotation.pictures_for(number)
+  for edit chosen in pictures {
+    rng.shuffle(edit chosen)
+    slots.extend(chosen)
   }
 
-  rng.shuffle(edit order)
-  inspect(design, plan, number, timing.add_timing(design, order, plan.pauses, number, edit rng))
+  order = search.find_order(design, history.last_order, edit rng)
+  stimuli = order.map(stimulus => Stimulus { ..stimulus, picture: slots[stimulus.picture] })
+  trials = timing.add_timing(design, stimuli, plan.pauses, number, edit rng)
+  participant = inspect(design, plan, number, trials)
+
+  pair_counts = List.filled_by(history.pair_counts.size, cell => {
+    history.pair_counts[cell] + participant.balance.pairs[cell].count
+  })
+
+  (participant, History { participants: number + 1, pair_counts, last_order: order })
 }
 
 // Checks and audits a finished list, without relying on how it was made.
