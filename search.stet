@@ -1,4 +1,4 @@
-// Searches for an order that keeps the rules.
+// Searches for an order that keeps the rules and balances what follows what.
 //
 // It pursues one goal at a time, and never gives up ground on an earlier one. Its effort is counted
 // in moves and not in time, so that a seed gives the same order on any machine.
@@ -8,41 +8,59 @@
 import random
 import ./design { Design }
 import ./moves
+import ./shares
+import ./skew { Scale }
 import ./strain { Gauge }
 import ./trial { Stimulus }
 
 // In order of priority.
-type Goal = required | preferred
+type Goal = required | preferred | balance
 
 // `costs` has how far the order is from each goal.
-type Draft { order: List<Stimulus>, costs: [Int; 2] }
+type Draft { order: List<Stimulus>, pair_counts: List<Int>, costs: [Int; 3] }
 
-type Search { draft: Draft, block_size: Int, gauges: [Gauge; 2], rng: random.Rng }
+type Search { draft: Draft, block_size: Int, gauges: [Gauge; 2], scale: Scale, rng: random.Rng }
 
-// How many moves in a row, for each trial, may fail to help before the search is stuck.
+// How many sweeps in a row may fail to help before the search is stuck. A sweep tries as many moves
+// as there are trials.
 const patience = 40
 
 // How many times in a row it shakes a stuck order to no avail before it settles for its best.
 const max_shakes = 12
 
-// How many moves, for each trial, are tried to randomize an order that wasn't a shuffle.
+// In a short list, no move may lead from one valid order to a better one. So the search starts
+// afresh, with as many more shuffles as fit in this many trials.
+const restart_trials = 200
+
+// How many sweeps randomize an order that wasn't a shuffle.
 const stirs = 100
 
 // Returns the best order that it finds, which may still break a rule. `previous` is the order of
 // the participant before, if there was one.
-pub fn find_order(design: Design, previous: [Stimulus], edit rng: random.Rng) -> List<Stimulus> {
-  var shuffled = evenly_spread(design)
-  rng.shuffle(edit shuffled)
-  var best = keep_rules(design, shuffled, edit rng)
+pub fn find_order(
+  design: Design,
+  fair_shares: [F64],
+  previous: [Stimulus],
+  edit rng: random.Rng,
+) -> List<Stimulus> {
+  scale = Scale.new(design, fair_shares.map(share => shares.times(share, 1)))
+  var best = from_shuffle(design, scale, edit rng)
+  for _ in 0..restart_trials / design.trial_count() {
+    if best.draft.costs == [0; 3] { break }
+
+    search = from_shuffle(design, scale, edit rng)
+    if search.draft.costs < best.draft.costs { best = search }
+  }
 
   // A shuffle is the fairest start, but tight rules can be out of its reach. The last resort means
   // that once one participant has a list, a study can always be extended.
-  for start in [evenly_spread(design), copy previous] {
-    if best.draft.costs == [0, 0] or start.is_empty() { break }
+  for start in [evenly_spread(design, edit rng), copy previous] {
+    if best.strain() == (0, 0) or start.is_empty() { break }
 
-    var search = keep_rules(design, start, edit rng)
-    if search.draft.costs < best.draft.costs {
+    var search = keep_rules(design, scale, start, edit rng)
+    if search.strain() < best.strain() {
       search.stir()
+      search.balance()
       best = search
     }
   }
@@ -50,28 +68,44 @@ pub fn find_order(design: Design, previous: [Stimulus], edit rng: random.Rng) ->
   best.draft.order
 }
 
-// Spaces each condition's trials evenly, and cycles through its pictures.
-fn evenly_spread(design: Design) -> List<Stimulus> {
+fn from_shuffle(design: Design, scale: Scale, edit rng: random.Rng) -> Search {
+  var order = evenly_spread(design, edit rng)
+  rng.shuffle(edit order)
+  var search = keep_rules(design, scale, order, edit rng)
+  search.balance()
+  search
+}
+
+// Spaces each condition's trials evenly from a random start, and cycles through its pictures.
+fn evenly_spread(design: Design, edit rng: random.Rng) -> List<Stimulus> {
   var placed = List<(F64, Stimulus)>(), first_slot = 0
   for index, condition in design.conditions {
+    offset = rng.float()
     for i in 0..condition.trials {
       stimulus = Stimulus { condition: index, picture: first_slot + i % condition.picture_count() }
-      placed.push(((F64(i) + 0.5) / F64(condition.trials), stimulus))
+      placed.push(((F64(i) + offset) / F64(condition.trials), stimulus))
     }
 
     first_slot += condition.picture_count()
   }
 
-  placed.sorted_by(each_one => each_one.0).map(each_one => each_one.1)
+  placed.sorted_by(((time, _)) => time).map(((_, stimulus)) => stimulus)
 }
 
-fn keep_rules(design: Design, take order: List<Stimulus>, edit rng: random.Rng) -> Search {
+fn keep_rules(
+  design: Design,
+  scale: Scale,
+  take order: List<Stimulus>,
+  edit rng: random.Rng,
+) -> Search {
   var gauges = [Gauge.new(design, :required), Gauge.new(design, :preferred)]
-  costs = [gauges[0].total(order), gauges[1].total(order)]
+  pair_counts = scale.count(order)
+  costs = [gauges[0].total(order), gauges[1].total(order), scale.total(pair_counts)]
   var search = Search {
-    draft: Draft { order, costs },
+    draft: Draft { order, pair_counts, costs },
     block_size: design.block_size(),
     gauges,
+    scale,
     rng: random.new(rng.next()),
   }
 
@@ -82,13 +116,19 @@ fn keep_rules(design: Design, take order: List<Stimulus>, edit rng: random.Rng) 
 
 fn Search.cost(self, goal: Goal) -> Int { @draft.costs[Int(goal)] }
 
+fn Search.strain(self) -> (Int, Int) { (@cost(:required), @cost(:preferred)) }
+
+fn Search.balance(edit self) {
+  if @cost(:required) == 0 { @pursue(:balance) }
+}
+
 // Gets as close to a goal as it can.
 fn Search.pursue(edit self, goal: Goal) {
   @descend(goal)
   var shakes = 0
   while @cost(goal) > 0 and shakes < max_shakes {
     best = @draft
-    for _ in 0..1 << shakes { @try_move(Int(goal)) }
+    for _ in 0..min(1 << shakes, 8 * @draft.order.size) { @try_move(Int(goal)) }
     @descend(goal)
 
     gain = best.costs[Int(goal)] - @cost(goal)
@@ -99,10 +139,16 @@ fn Search.pursue(edit self, goal: Goal) {
 
 // Takes moves that do no harm, until the goal is met or they stop helping.
 fn Search.descend(edit self, goal: Goal) {
-  var idle = 0
-  while @cost(goal) > 0 and idle < patience * @draft.order.size {
+  var idle = 0, spots = List<Int>()
+  while @cost(goal) > 0 and idle < patience {
+    // The spots go stale as the order changes, and finding them costs about as much as one sweep.
+    if goal is :balance { spots = @scale.weak_spots(@draft.order, @draft.pair_counts) }
     before = @cost(goal)
-    @try_move(Int(goal) + 1)
+    for _ in 0..@draft.order.size {
+      @try_move(Int(goal) + 1, spots)
+      if @cost(goal) == 0 { return }
+    }
+
     idle = if @cost(goal) < before { 0 } else { idle + 1 }
   }
 }
@@ -112,16 +158,25 @@ fn Search.stir(edit self) {
 }
 
 // Draws a move, and makes it unless it would set back one of the first `guarded` goals.
-fn Search.try_move(edit self, guarded: Int) {
-  anchor = @rng.below(@draft.order.size + 1)
+// It usually cuts at one of the spots, if there are any.
+fn Search.try_move(edit self, guarded: Int, spots: [Int] = []) {
+  spot = if @rng.below(4) > 0 { @rng.choice(spots) } else { none }
+  anchor = spot else @rng.below(@draft.order.size + 1)
   move = moves.propose(@draft.order, @block_size, anchor, edit @rng) else return
+  shift = @scale.shift(@draft.order, move)
 
-  var changes = [0, 0]
-  for goal in 0..2 {
-    changes[goal] = @gauges[goal].change(@draft.order, move)
-    if goal < guarded and changes[goal] > 0 { return }
+  // The cheapest goals to judge come first.
+  var changes = [0; 3]
+  for goal in [Goal.balance, :required, :preferred] {
+    changes[Int(goal)] = match goal {
+      :required | :preferred => @gauges[Int(goal)].change(@draft.order, move)
+      :balance => @scale.change(@draft.pair_counts, shift)
+    }
+
+    if Int(goal) < guarded and changes[Int(goal)] > 0 { return }
   }
 
   move.apply(edit @draft.order)
+  shift.apply(edit @draft.pair_counts)
   for goal, change in changes { @draft.costs[goal] += change }
 }

@@ -11,30 +11,66 @@ fn breaks(design: Design, order: [Stimulus], strength: Strength) -> Bool {
 
 fn found(design: Design, previous: [Stimulus] = []) -> List<Stimulus> {
   var rng = random.new(design.seed)
-  find_order(design, previous, edit rng)
+  find_order(design, shares.fair_shares(design), previous, edit rng)
 }
 
-// Tries every way to finish an order, and returns whether one keeps the rules of these strengths.
-fn can_finish(design: Design, strengths: [Strength], done: [Stimulus], left: [Stimulus]) -> Bool {
-  if strengths.any(strength => breaks(design, done, strength)) { return false }
-
-  for i, next in left {
-    if left[..i].has(next) { continue }
-    if can_finish(design, strengths, done + [next], left[..i] + left[i + 1..]) { return true }
+// Counts the pairs itself, and returns whether each is within one of its ideal.
+fn is_balanced(design: Design, ideals: [F64], order: [Stimulus]) -> Bool {
+  var left = ideals.map(ideal => shares.times(ideal, 1))
+  for block in order.chunks(design.rests?.every else order.size) {
+    for at in 1..block.size {
+      left[block[at - 1].condition * design.conditions.size + block[at].condition] -= 1.0
+    }
   }
 
-  left.is_empty()
+  left.all(difference => difference.abs() < 1.0)
 }
 
-type TinyCase = SmallCase where it.conditions.sum(small => small.pictures * small.showings) <= 8
+// Returns every way to finish an order that keeps the required rules.
+fn valid_orders(design: Design, done: [Stimulus], left: [Stimulus]) -> List<List<Stimulus>> {
+  if breaks(design, done, :required) { return [] }
+  if left.is_empty() { return [copy done] }
 
-test "the rules are kept whenever some order keeps them" (case: TinyCase) {
+  var orders = List<List<Stimulus>>()
+  for i, next in left {
+    if left[..i].has(next) { continue }
+    orders.append(valid_orders(design, done + [next], left[..i] + left[i + 1..]))
+  }
+
+  orders
+}
+
+type TinyCase = SmallCase where it.conditions.sum(small => small.pictures * small.showings) <= 7
+
+test "each goal is met whenever some order meets it" (case: TinyCase) {
   design = case.design()
   order = found(design)
-  is_valid = not breaks(design, order, :required)
-  expect is_valid == can_finish(design, [:required], [], case.shuffled_order())
-  expect (is_valid and not breaks(design, order, :preferred))
-    == can_finish(design, [:required, :preferred], [], case.shuffled_order())
+  valid = valid_orders(design, [], case.shuffled_order())
+  expect breaks(design, order, :required) == valid.is_empty()
+
+  ideals = shares.fair_shares(design)
+  flawless = valid.filter(other => not breaks(design, other, :preferred))
+  if not flawless.is_empty() {
+    expect flawless.has(order)
+    expect is_balanced(design, ideals, order)
+      == flawless.any(other => is_balanced(design, ideals, other))
+  }
+}
+
+test "designs of the usual kinds are balanced" {
+  var design = each(
+    design_of([16, 16, 16, 16]),
+    design_of(List.filled(17, 17)),
+    design_of([70, 33, 21, 9, 5]),
+    Design { ..design_of([30, 30, 30]), rules: [max_run(0, 2), max_run(1, 2), max_run(2, 1)] },
+    Design { ..design_of([160, 40]), rules: [gap(1, 1, 2)] },
+  )
+
+  design.rests = each(none, Rests { every: 32, ms: 0 })
+  design.seed = each(1, 2)
+  order = found(design)
+  expect not breaks(design, order, :required)
+  expect is_balanced(design, shares.fair_shares(design), order)
 }
 
 test "rules with no slack at all are kept" {
@@ -58,4 +94,17 @@ test "repeats of a picture are kept far apart" {
 test "a required rule outranks a preferred one" {
   design = Design { ..design_of([10, 10]), rules: [preferred(gap(0, 1, 1)), max_run(1, 5)] }
   expect not breaks(design, found(design), :required)
+}
+
+test "a share that's whole but for an error in its last digit is met exactly" {
+  design = Design { ..design_of([1, 3], u64(each(0..8))), rests: Rests { every: 3, ms: 0 } }
+  expect is_balanced(design, shares.fair_shares(design), found(design))
+}
+
+test "a short list is balanced even if few moves keep its rules" {
+  var design = design_of([2, 3, 2], each(294907867, 1, 2, 3))
+  design.conditions[2].showings = 2
+  design.rules = [max_run(1, 1), preferred(gap(2, 1, 1))]
+  design.rests = Rests { every: 3, ms: 0 }
+  expect is_balanced(design, shares.fair_shares(design), found(design))
 }

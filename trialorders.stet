@@ -85,7 +85,7 @@ fn next_participant(design: Design, plan: Plan, history: History) -> (Participan
     slots.extend(chosen)
   }
 
-  order = search.find_order(design, history.last_order, edit rng)
+  order = search.find_order(design, plan.shares, history.last_order, edit rng)
   stimuli = order.map(stimulus => Stimulus { ..stimulus, picture: slots[stimulus.picture] })
   trials = timing.add_timing(design, stimuli, plan.pauses, number, edit rng)
   participant = inspect(design, plan, number, trials)
