@@ -8,18 +8,36 @@
 import random
 import ./design { Design }
 import ./moves
-import ./shares
 import ./skew { Scale }
 import ./strain { Gauge }
 import ./trial { Stimulus }
 
-// In order of priority.
-type Goal = required | preferred | balance
+// The count to aim at for each pair, at `first * conditions + second`.
+pub data Targets {
+  // One participant's fair share.
+  own: List<F64>,
+  // What would bring the group so far to its fair share.
+  group: List<F64>,
+}
+
+// In order of priority. `tool` says which of the search's gauges, or of its scales, measures it.
+table Goal      | tool: Int {
+  required      | 0
+  preferred     | 1
+  own_balance   | 0
+  group_balance | 1
+}
 
 // `costs` has how far the order is from each goal.
-type Draft { order: List<Stimulus>, pair_counts: List<Int>, costs: [Int; 3] }
+type Draft { order: List<Stimulus>, pair_counts: List<Int>, costs: [Int; 4] }
 
-type Search { draft: Draft, block_size: Int, gauges: [Gauge; 2], scale: Scale, rng: random.Rng }
+type Search {
+  draft: Draft,
+  block_size: Int,
+  gauges: [Gauge; 2],
+  scales: [Scale; 2],
+  rng: random.Rng,
+}
 
 // How many sweeps in a row may fail to help before the search is stuck. A sweep tries as many moves
 // as there are trials.
@@ -39,16 +57,16 @@ const stirs = 100
 // the participant before, if there was one.
 pub fn find_order(
   design: Design,
-  fair_shares: [F64],
+  targets: Targets,
   previous: [Stimulus],
   edit rng: random.Rng,
 ) -> List<Stimulus> {
-  scale = Scale.new(design, fair_shares.map(share => shares.times(share, 1)))
-  var best = from_shuffle(design, scale, edit rng)
+  scales = [Scale.new(design, targets.own), Scale.new(design, targets.group)]
+  var best = from_shuffle(design, scales, edit rng)
   for _ in 0..restart_trials / design.trial_count() {
-    if best.draft.costs == [0; 3] { break }
+    if best.strain() == (0, 0) and best.cost(:own_balance) == 0 { break }
 
-    search = from_shuffle(design, scale, edit rng)
+    search = from_shuffle(design, scales, edit rng)
     if search.draft.costs < best.draft.costs { best = search }
   }
 
@@ -57,7 +75,7 @@ pub fn find_order(
   for start in [evenly_spread(design, edit rng), copy previous] {
     if best.strain() == (0, 0) or start.is_empty() { break }
 
-    var search = keep_rules(design, scale, start, edit rng)
+    var search = keep_rules(design, scales, start, edit rng)
     if search.strain() < best.strain() {
       search.stir()
       search.balance()
@@ -68,10 +86,10 @@ pub fn find_order(
   best.draft.order
 }
 
-fn from_shuffle(design: Design, scale: Scale, edit rng: random.Rng) -> Search {
+fn from_shuffle(design: Design, scales: [Scale; 2], edit rng: random.Rng) -> Search {
   var order = evenly_spread(design, edit rng)
   rng.shuffle(edit order)
-  var search = keep_rules(design, scale, order, edit rng)
+  var search = keep_rules(design, scales, order, edit rng)
   search.balance()
   search
 }
@@ -94,18 +112,23 @@ fn evenly_spread(design: Design, edit rng: random.Rng) -> List<Stimulus> {
 
 fn keep_rules(
   design: Design,
-  scale: Scale,
+  scales: [Scale; 2],
   take order: List<Stimulus>,
   edit rng: random.Rng,
 ) -> Search {
   var gauges = [Gauge.new(design, :required), Gauge.new(design, :preferred)]
-  pair_counts = scale.count(order)
-  costs = [gauges[0].total(order), gauges[1].total(order), scale.total(pair_counts)]
+  pair_counts = scales[0].count(order)
+  costs = [
+    gauges[0].total(order),
+    gauges[1].total(order),
+    scales[0].total(pair_counts),
+    scales[1].total(pair_counts),
+  ]
   var search = Search {
     draft: Draft { order, pair_counts, costs },
     block_size: design.block_size(),
     gauges,
-    scale,
+    scales,
     rng: random.new(rng.next()),
   }
 
@@ -119,7 +142,9 @@ fn Search.cost(self, goal: Goal) -> Int { @draft.costs[Int(goal)] }
 fn Search.strain(self) -> (Int, Int) { (@cost(:required), @cost(:preferred)) }
 
 fn Search.balance(edit self) {
-  if @cost(:required) == 0 { @pursue(:balance) }
+  if @cost(:required) > 0 { return }
+  @pursue(:own_balance)
+  @pursue(:group_balance)
 }
 
 // Gets as close to a goal as it can.
@@ -142,7 +167,10 @@ fn Search.descend(edit self, goal: Goal) {
   var idle = 0, spots = List<Int>()
   while @cost(goal) > 0 and idle < patience {
     // The spots go stale as the order changes, and finding them costs about as much as one sweep.
-    if goal is :balance { spots = @scale.weak_spots(@draft.order, @draft.pair_counts) }
+    if goal is :own_balance | :group_balance {
+      spots = @scales[goal.tool].weak_spots(@draft.order, @draft.pair_counts)
+    }
+
     before = @cost(goal)
     for _ in 0..@draft.order.size {
       @try_move(Int(goal) + 1, spots)
@@ -163,14 +191,14 @@ fn Search.try_move(edit self, guarded: Int, spots: [Int] = []) {
   spot = if @rng.below(4) > 0 { @rng.choice(spots) } else { none }
   anchor = spot else @rng.below(@draft.order.size + 1)
   move = moves.propose(@draft.order, @block_size, anchor, edit @rng) else return
-  shift = @scale.shift(@draft.order, move)
+  shift = @scales[0].shift(@draft.order, move)
 
   // The cheapest goals to judge come first.
-  var changes = [0; 3]
-  for goal in [Goal.balance, :required, :preferred] {
+  var changes = [0; 4]
+  for goal in [Goal.own_balance, :group_balance, :required, :preferred] {
     changes[Int(goal)] = match goal {
-      :required | :preferred => @gauges[Int(goal)].change(@draft.order, move)
-      :balance => @scale.change(@draft.pair_counts, shift)
+      :required | :preferred => @gauges[goal.tool].change(@draft.order, move)
+      :own_balance | :group_balance => @scales[goal.tool].change(@draft.pair_counts, shift)
     }
 
     if Int(goal) < guarded and changes[Int(goal)] > 0 { return }

@@ -1,5 +1,6 @@
 import ./design { Rests }
 import ./samples { SmallCase, design_of, gap, max_run, picture_gap, preferred }
+import ./shares
 import ./spacing { Strength, find_breaches }
 import ./trial { Trial }
 
@@ -11,7 +12,8 @@ fn breaks(design: Design, order: [Stimulus], strength: Strength) -> Bool {
 
 fn found(design: Design, previous: [Stimulus] = []) -> List<Stimulus> {
   var rng = random.new(design.seed)
-  find_order(design, shares.fair_shares(design), previous, edit rng)
+  own = shares.fair_shares(design).map(share => shares.times(share, 1))
+  find_order(design, Targets { own, group: own }, previous, edit rng)
 }
 
 // Counts the pairs itself, and returns whether each is within one of its ideal.
@@ -107,4 +109,24 @@ test "a short list is balanced even if few moves keep its rules" {
   design.rules = [max_run(1, 1), preferred(gap(2, 1, 1))]
   design.rests = Rests { every: 3, ms: 0 }
   expect is_balanced(design, shares.fair_shares(design), found(design))
+}
+
+test "rules that are out of the search's reach are kept by building on the previous order" {
+  // Each condition can only be followed by itself or the next, so they have to come one by one.
+  var design = design_of(List.filled(12, 4)), previous = List<Stimulus>()
+  for first in 0..12 {
+    for i in 0..4 {
+      previous.push(Stimulus { condition: first, picture: 4 * first + i })
+    }
+
+    for second in 0..12 {
+      if not first <= second <= first + 1 { design.rules.push(gap(first, second, 1)) }
+    }
+  }
+
+  // If the search ever solves this alone, the test needs a harder design.
+  expect breaks(design, found(design), :required)
+
+  order = found(design, previous)
+  expect not breaks(design, order, :required) and order != previous
 }

@@ -85,7 +85,7 @@ fn next_participant(design: Design, plan: Plan, history: History) -> (Participan
     slots.extend(chosen)
   }
 
-  order = search.find_order(design, plan.shares, history.last_order, edit rng)
+  order = search.find_order(design, targets_for(plan, history), history.last_order, edit rng)
   stimuli = order.map(stimulus => Stimulus { ..stimulus, picture: slots[stimulus.picture] })
   trials = timing.add_timing(design, stimuli, plan.pauses, number, edit rng)
   participant = inspect(design, plan, number, trials)
@@ -95,6 +95,14 @@ fn next_participant(design: Design, plan: Plan, history: History) -> (Participan
   })
 
   (participant, History { participants: number + 1, pair_counts, last_order: order })
+}
+
+fn targets_for(plan: Plan, history: History) -> search.Targets {
+  group = List.filled_by(plan.shares.size, cell => {
+    shares.times(plan.shares[cell], history.participants + 1) - F64(history.pair_counts[cell])
+  })
+
+  search.Targets { own: plan.shares.map(share => shares.times(share, 1)), group }
 }
 
 // Checks and audits a finished list, without relying on how it was made.

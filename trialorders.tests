@@ -1,5 +1,6 @@
 import ./design { Rests }
-import ./samples { design_of, max_run, pool_of, preferred }
+import ./spacing { Spacing }
+import ./samples { SmallCase, design_of, gap, max_run, pool_of, preferred }
 
 type Few = Int where 1 <= it <= 6
 type TrialCounts = List<Few> where 1 <= it.size <= 4
@@ -88,4 +89,86 @@ test "a study with no participants is empty, and has nothing out of balance" {
   study = build(design_of([4, 2]), 0)
   expect study.participants.is_empty() and study.balance.imbalances.is_empty()
   expect build(design_of([4, 2]), -1) fails :negative_participants
+}
+
+test "what rounding leaves over doesn't pile up in the group" {
+  var design = each(design_of([16, 16, 16, 16]), design_of([35, 16, 9, 5]), Design {
+    ..design_of([60, 12, 12]),
+    rules: [gap(1, 1, 2), gap(2, 2, 2)],
+  })
+
+  design.rests = each(none, Rests { every: 20, ms: 0 })
+  study = build(design, each(2, 7, 24))
+  expect study.balance.pairs.all(pair => pair.fit is not :uneven)
+  expect study.participants.all(one => one.balance.pairs.all(pair => pair.fit is not :uneven))
+}
+
+test "sixteen participants make up for each other's missing pair" {
+  study = build(design_of([16, 16, 16, 16]), 16)
+  expect study.participants.all(participant => participant.balance.imbalances.size == 1)
+  expect study.balance.imbalances.is_empty() and study.balance.pairs.all(pair => pair.count == 63)
+}
+
+test "a rare condition with a gap isn't pushed toward either end" {
+  study = build(Design { ..design_of([48, 12]), rules: [gap(1, 1, 2)] }, 100)
+  for third in 0..3 {
+    targets = study.participants.sum(participant => {
+      participant.trials[20 * third..20 * third + 20].count(trial => trial.condition == 1)
+    })
+
+    expect 370 <= targets <= 430
+  }
+}
+
+// This reads the rules from their descriptions, and shares no code with the library's check.
+fn keeps(spacing: Spacing, trials: [Trial]) -> Bool {
+  if spacing is :max_run(run) {
+    runs = trials.chunks_by(trial => trial.condition)
+    return runs.all(
+      each_run => each_run[0].condition != run.condition or each_run.size <= run.trials
+    )
+  }
+
+  for i, early in trials {
+    for between, late in trials[i + 1..] {
+      if spacing is :gap(gap) and between < gap.trials {
+        if early.condition == gap.first and late.condition == gap.second { return false }
+      }
+
+      if spacing is :picture_gap(gap) and between < gap.trials {
+        if late.condition == gap.condition and early.picture == late.picture { return false }
+      }
+    }
+  }
+
+  true
+}
+
+test "any design gets lists that keep its rules and can be extended, or gets none" (
+  case: SmallCase,
+) {
+  design = case.design()
+  pilot = build(design, 1) catch e {
+    expect e is :no_order_found(_)
+    return
+  }
+
+  study = build(design, 3)
+  expect study.participants[..1] == pilot.participants
+  for participant in study.participants {
+    for index, condition in design.conditions {
+      own = participant.trials.filter(trial => trial.condition == index)
+      expect own.size == condition.trials
+      for trial in own {
+        expect participant.trials.count(other => other.picture == trial.picture)
+          == condition.showings
+      }
+    }
+
+    for index, rule in design.rules {
+      is_listed = participant.breaches.any(breach => breach.rule == index)
+      expect keeps(rule.spacing, participant.trials) == not is_listed
+      expect rule.strength is :preferred or not is_listed
+    }
+  }
 }
