@@ -1,5 +1,5 @@
 #!/bin/sh
-# Builds the library for C++, and runs the C++ tests. It runs in the package's folder.
+# Builds the library for C++, and runs the C++ tests and the small caller. It runs in the package's folder.
 set -eu
 
 stet build --lib c trialorders.stet -o dist/c
@@ -12,3 +12,19 @@ compile() {
 
 compile tests
 dist/tests
+
+compile memory_study
+dist/memory_study 2 2027 >dist/pilot.csv 2>dist/pilot.audit
+dist/memory_study 12 2027 >dist/full.csv 2>dist/full.audit
+test "$(wc -l <dist/full.csv)" -eq $((1 + 12 * 108))
+head -n $((1 + 2 * 108)) dist/full.csv | cmp - dist/pilot.csv
+test "$(grep -c 'UNEVEN\|breaks' dist/full.audit)" -eq 0
+
+# A study that's under way depends on its seed giving the same lists after the library is rebuilt.
+# If this has to change, tell the lab first.
+test "$(cksum <dist/full.csv)" = "3890561913 34745"
+
+status=0
+dist/memory_study -1 2027 2>dist/refusal || status=$?
+test "$status" -eq 1
+grep -qx 'memory_study: the number of participants is negative' dist/refusal

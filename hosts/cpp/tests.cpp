@@ -1,5 +1,6 @@
 // Tests the built library as a C++ program sees it.
 #include <algorithm>
+#include <cmath>
 #include <cstdlib>
 #include <iostream>
 #include <thread>
@@ -115,6 +116,46 @@ static void threads_can_build_at_the_same_time() {
   }
 }
 
+// Counts the pairs here, and expects the audit to agree and every count to be within one of its ideal.
+static void expect_balanced(const Design &design, int64_t participants) {
+  Study study(design, participants);
+  const size_t size = design.conditions.size();
+  std::vector<int64_t> group(size * size);
+  auto expect_counts = [&](const trialorders_Balance &balance, const std::vector<int64_t> &counts) {
+    EXPECT(balance.pairs.size == counts.size());
+    for (const auto &pair : items(balance.pairs)) {
+      EXPECT(pair.count == counts.at(pair.first * size + pair.second) && std::abs(pair.count - pair.ideal) < 1);
+    }
+  };
+
+  for (const auto &participant : study.participants()) {
+    std::vector<int64_t> own(size * size);
+    auto trials = items(participant.trials);
+    for (size_t at = 1; at < trials.size(); at++) {
+      if (trials[at].rest_ms.is_some) continue;
+      size_t cell = trials[at - 1].condition * size + trials[at].condition;
+      own.at(cell)++;
+      group.at(cell)++;
+    }
+    expect_counts(participant.balance, own);
+  }
+  expect_counts(study.balance(), group);
+}
+
+static void large_studies_are_balanced() {
+  Design longest = design_of(std::vector<int64_t>(8, 1250));
+  for (int condition = 0; condition < 8; condition++) longest.rules.push_back(max_run(condition, 3));
+  expect_balanced(longest, 20);
+
+  Design widest = design_of(std::vector<int64_t>(50, 50));
+  widest.rests = std::nullopt;
+  expect_balanced(widest, 2);
+
+  Design busiest = design_of({60, 60, 60, 60});
+  busiest.rules = {gap(0, 0, 2), gap(1, 2, 1)};
+  expect_balanced(busiest, 1000);
+}
+
 int main() {
   each_condition_has_its_trials();
   more_participants_leave_earlier_lists_alone();
@@ -124,4 +165,5 @@ int main() {
   bad_input_throws_and_the_program_goes_on();
   a_study_outlives_its_design_and_can_be_moved();
   threads_can_build_at_the_same_time();
+  large_studies_are_balanced();
 }
