@@ -48,8 +48,39 @@ pub fn Spacing.is_well_formed(self, condition_count: Size) -> Bool {
   0 <= @subject() < condition_count and @reach() >= 1
 }
 
+// What each rule means: whether the trial at `at` breaks it, given the trials before.
+pub spec fn breaks(spacing: Spacing, trials: [Trial], at: Int) -> Bool {
+  0 <= at < trials.size and match spacing {
+    :max_run(run) => trials[at].condition == run.condition
+      and at >= run.trials
+      and every i in 0..at {
+        if at - i <= run.trials { trials[i].condition == run.condition }
+      }
+    :gap(gap) => trials[at].condition == gap.second
+      and any i in 0..at { trials[i].condition == gap.first and at - i - 1 < gap.trials }
+    :picture_gap(gap) => trials[at].condition == gap.condition and any i in 0..at {
+      trials[i].picture == trials[at].picture and at - i - 1 < gap.trials
+    }
+  }
+}
+
+// Whether these are the places where the rules are broken, with none missing and none made up.
+pub spec fn are_the_breaches(breaches: [Breach], rules: [Rule], trials: [Trial]) -> Bool {
+  (every breach in breaches {
+    breach.rule < rules.size and breaks(rules[breach.rule].spacing, trials, breach.trial)
+  })
+    and every index, rule in rules {
+      every at in 0..trials.size {
+        if breaks(rule.spacing, trials, at) {
+          any breach in breaches { breach.rule == index and breach.trial == at }
+        }
+      }
+    }
+}
+
 fn Spacing.is_broken_by(self, trials: [Trial], at: Size) -> Bool {
   require at < trials.size
+  claim result == breaks(self, trials, at)
 
   trial = trials[at]
   if trial.condition != @subject() { return false }
@@ -64,6 +95,8 @@ fn Spacing.is_broken_by(self, trials: [Trial], at: Size) -> Bool {
 
 // Returns every place where a rule is broken, by rule and then by trial.
 pub fn find_breaches(rules: [Rule], trials: [Trial]) -> List<Breach> {
+  claim are_the_breaches(result, rules, trials)
+
   var breaches = List<Breach>()
   for index, rule in rules {
     for at in 0..trials.size {

@@ -44,9 +44,39 @@ data Plan { rotation: Rotation, pauses: List<Int>, shares: List<F64> }
 // All that a list can depend on of the earlier participants. Nothing here tells of later ones.
 data History { participants: Size = 0, pair_counts: List<Int>, last_order: List<Stimulus> = [] }
 
+pub spec fn has_requested_trials(design: Design, participant: Participant) -> Bool {
+  (every trial in participant.trials { trial.condition < design.conditions.size })
+    and every index, condition in design.conditions {
+      participant.trials.count(trial => trial.condition == index) == condition.trials
+    }
+}
+
+pub spec fn keeps_required_rules(design: Design, participant: Participant) -> Bool {
+  every rule in design.rules {
+    rule.strength is :preferred or every at in 0..participant.trials.size {
+      not spacing.breaks(rule.spacing, participant.trials, at)
+    }
+  }
+}
+
 // Builds a list for each participant. Asking for more of them later, with the same design, gives
 // the same lists followed by new ones.
 export fn build(design: Design, participant_count: Int) -> Study fails Problem {
+  claim if succeeds { result.participants.size == participant_count }
+  claim if succeeds {
+    every one in result.participants { has_requested_trials(design, one) }
+  }
+
+  claim if succeeds {
+    every one in result.participants { keeps_required_rules(design, one) }
+  }
+
+  claim if succeeds {
+    every one in result.participants {
+      spacing.are_the_breaches(one.breaches, design.rules, one.trials)
+    }
+  }
+
   if participant_count < 0 { fail :negative_participants }
   design.check()
   plan = plan_for(design)
@@ -76,6 +106,14 @@ fn plan_for(design: Design) -> Plan {
 }
 
 fn next_participant(design: Design, plan: Plan, history: History) -> (Participant, History) {
+  claim if succeeds {
+    has_requested_trials(design, result.0) and keeps_required_rules(design, result.0)
+  }
+
+  claim if succeeds {
+    spacing.are_the_breaches(result.0.breaches, design.rules, result.0.trials)
+  }
+
   // Stream 0 is the plan's.
   number = history.participants
   var rng = random.stream(design.seed, number + 1), slots = List<Size>()
@@ -107,6 +145,18 @@ fn targets_for(plan: Plan, history: History) -> search.Targets {
 
 // Checks and audits a finished list, without relying on how it was made.
 fn inspect(design: Design, plan: Plan, number: Size, take trials: List<Trial>) -> Participant {
+  claim if succeeds {
+    has_requested_trials(design, result) and keeps_required_rules(design, result)
+  }
+
+  claim if succeeds {
+    spacing.are_the_breaches(result.breaches, design.rules, result.trials)
+  }
+
+  if trials.any(trial => trial.condition >= design.conditions.size) {
+    panic("a trial has no condition")
+  }
+
   size = design.conditions.size
   tallies = List.filled_by(size, condition => tally(trials, condition))
   for index, condition in design.conditions {

@@ -1,0 +1,31 @@
+// What `build` promises, in the lab's terms. These don't use the library's own definition of a
+// broken rule, so a slip in that can't hide here too.
+
+import ./design { Design }
+import ./trialorders { build }
+
+// Picks any two trials of any participant's list, and any required rule.
+pub proof fn no_two_trials_are_too_close(
+  design: Design,
+  count: Int,
+  who: Size,
+  rule: Size,
+  early: Size,
+  late: Size,
+) {
+  require rule < design.rules.size and design.rules[rule].strength is :required
+  require who < count and early < late
+
+  claim if build(design, count) returns study and late < study.participants[who].trials.size {
+    (a, b) = (study.participants[who].trials[early], study.participants[who].trials[late])
+    between = study.participants[who].trials[early + 1..late]
+    match design.rules[rule].spacing {
+      :gap(gap) =>
+        a.condition != gap.first or b.condition != gap.second or between.size >= gap.trials
+      :picture_gap(gap) =>
+        a.picture != b.picture or b.condition != gap.condition or between.size >= gap.trials
+      :max_run(run) => between.size + 2 <= run.trials
+        or any i in early..=late { study.participants[who].trials[i].condition != run.condition }
+    }
+  }
+}
