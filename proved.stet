@@ -1,5 +1,5 @@
-// What `build` promises, in the lab's terms. These don't use the library's own definition of a
-// broken rule, so a slip in that can't hide here too.
+// What `build` promises, in the lab's terms. These don't use the library's own definitions, such
+// as that of a broken rule, so a slip in those can't hide here too.
 
 import ./design { Design }
 import ./trialorders { build }
@@ -27,5 +27,13 @@ pub proof fn no_two_trials_are_too_close(
       :max_run(run) => between.size + 2 <= run.trials
         or any i in early..=late { study.participants[who].trials[i].condition != run.condition }
     }
+  }
+}
+
+pub proof fn adding_participants_changes_no_list(design: Design, fewer: Int, more: Int, who: Size) {
+  require who < fewer <= more
+
+  claim if build(design, fewer) returns pilot and build(design, more) returns full {
+    pilot.participants[who].trials == full.participants[who].trials
   }
 }

@@ -77,6 +77,11 @@ export fn build(design: Design, participant_count: Int) -> Study fails Problem {
     }
   }
 
+  // A list depends on the design and its place in the study, and not on the number of participants.
+  claim if succeeds {
+    every number, one in result.participants { is_list_of(design, number, one.trials) }
+  }
+
   if participant_count < 0 { fail :negative_participants }
   design.check()
   plan = plan_for(design)
@@ -84,8 +89,11 @@ export fn build(design: Design, participant_count: Int) -> Study fails Problem {
   // Reserving first refuses an absurd count at once, before it has filled the machine's memory.
   var participants = List<Participant>()
   participants.reserve(participant_count)
-  var history = History { pair_counts: List.filled(plan.shares.size, 0) }
-  for _ in 0..participant_count {
+  var history = no_history(plan)
+  for number in 0..participant_count {
+    invariant participants.size == number and history_after(design, plan, number) == history
+    invariant every i, one in participants { is_list_of(design, i, one.trials) }
+
     (participant, next) = next_participant(design, plan, history)
     participants.push(participant)
     history = next
@@ -98,6 +106,8 @@ export fn build(design: Design, participant_count: Int) -> Study fails Problem {
 
 // Says what's wrong, in words for the experimenter.
 export fn explain(problem: Problem) -> Text { "{problem}" }
+
+fn no_history(plan: Plan) -> History { History { pair_counts: List.filled(plan.shares.size, 0) } }
 
 fn plan_for(design: Design) -> Plan {
   var rng = random.new(design.seed)
@@ -200,4 +210,23 @@ fn count_picture_use(
   }
 
   counts
+}
+
+// Whether these are the trials of the participant with this number, however many come after.
+pub spec fn is_list_of(design: Design, number: Int, trials: [Trial]) -> Bool {
+  history_after(design, plan_for(design), number) is some(history)
+    and try_next(design, plan_for(design), history) is some((participant, _))
+    and participant.trials == trials
+}
+
+spec fn history_after(design: Design, plan: Plan, count: Int) -> History? {
+  if count <= 0 { return try_start(plan) }
+  (try try_next(design, plan, try history_after(design, plan, count - 1))).1
+}
+
+// Only the spec above calls these two. A recursive spec needs its calls' results to be optional.
+fn try_start(plan: Plan) -> History? { no_history(plan) }
+
+fn try_next(design: Design, plan: Plan, history: History) -> (Participant, History)? {
+  next_participant(design, plan, history) catch _ { return none }
 }
