@@ -17,10 +17,39 @@ pub data Balance {
   imbalances: List<Pair>,
 }
 
+// How many of the first `end` trials are of `second`, and directly follow one of `first`.
+pub spec fn times_followed(trials: [Trial], first: Int, second: Int, end: Int) -> Int {
+  if not 2 <= end <= trials.size { return 0 }
+
+  (before, trial) = (trials[end - 2], trials[end - 1])
+  is_pair = before.condition == first and trial.condition == second and trial.rest_ms is none
+  times_followed(trials, first, second, end - 1) + Int(is_pair)
+}
+
+// Whether the balance has each pair in its place, and itemizes just the ones that aren't closest.
+pub spec fn is_complete(balance: Balance, conditions: Int) -> Bool {
+  balance.pairs.size == conditions * conditions
+    and (every cell, pair in balance.pairs {
+      pair.first == cell / conditions and pair.second == cell % conditions
+    })
+    and identical(balance.imbalances, balance.pairs.filter(pair => pair.fit is not :closest))
+}
+
 // Returns how often each pair of conditions occurs, at `first * conditions + second`.
 pub fn count_pairs(trials: [Trial], conditions: Size) -> List<Int> {
+  require every trial in trials { trial.condition < conditions }
+  claim result.size == conditions * conditions
+  claim every cell, count in result {
+    count == times_followed(trials, cell / conditions, cell % conditions, trials.size)
+  }
+
   var counts = List.filled(conditions * conditions, 0)
   for at in 1..trials.size {
+    invariant counts.size == conditions * conditions
+    invariant every cell, count in counts {
+      count == times_followed(trials, cell / conditions, cell % conditions, at)
+    }
+
     if trials[at].rest_ms is none {
       counts[trials[at - 1].condition * conditions + trials[at].condition] += 1
     }
@@ -31,6 +60,10 @@ pub fn count_pairs(trials: [Trial], conditions: Size) -> List<Int> {
 
 // Compares the counts from some participants' lists with that many fair shares.
 pub fn audit(counts: [Int], conditions: Size, fair_shares: [F64], participants: Int) -> Balance {
+  require counts.size == conditions * conditions
+  claim is_complete(result, conditions)
+  claim every cell, pair in result.pairs { pair.count == counts[cell] }
+
   pairs = List.filled_by(counts.size, cell => {
     count = counts[cell]
     ideal = shares.times(fair_shares[cell], participants)

@@ -59,6 +59,23 @@ pub spec fn keeps_required_rules(design: Design, participant: Participant) -> Bo
   }
 }
 
+pub spec fn has_true_audit(design: Design, participant: Participant) -> Bool {
+  trials = participant.trials
+  balance.is_complete(participant.balance, design.conditions.size)
+    and (every pair in participant.balance.pairs {
+      pair.count == balance.times_followed(trials, pair.first, pair.second, trials.size)
+    })
+    and spacing.are_the_breaches(participant.breaches, design.rules, trials)
+}
+
+pub spec fn total_at(participants: [Participant], cell: Int) -> Int {
+  participants.sum(one => count_at(one, cell))
+}
+
+pub spec fn count_at(participant: Participant, cell: Int) -> Int {
+  participant.balance.pairs.get(cell)?.count else 0
+}
+
 // Builds a list for each participant. Asking for more of them later, with the same design, gives
 // the same lists followed by new ones.
 export fn build(design: Design, participant_count: Int) -> Study fails Problem {
@@ -72,9 +89,13 @@ export fn build(design: Design, participant_count: Int) -> Study fails Problem {
   }
 
   claim if succeeds {
-    every one in result.participants {
-      spacing.are_the_breaches(one.breaches, design.rules, one.trials)
-    }
+    every one in result.participants { has_true_audit(design, one) }
+  }
+
+  // The group's counts are the sums of the participants'.
+  claim if succeeds { balance.is_complete(result.balance, design.conditions.size) }
+  claim if succeeds {
+    every cell, pair in result.balance.pairs { pair.count == total_at(result.participants, cell) }
   }
 
   // A list depends on the design and its place in the study, and not on the number of participants.
@@ -93,8 +114,14 @@ export fn build(design: Design, participant_count: Int) -> Study fails Problem {
   for number in 0..participant_count {
     invariant participants.size == number and history_after(design, plan, number) == history
     invariant every i, one in participants { is_list_of(design, i, one.trials) }
+    invariant every cell, count in history.pair_counts { count == total_at(participants, cell) }
 
     (participant, next) = next_participant(design, plan, history)
+    prove every cell in 0..next.pair_counts.size {
+      total_at(participants + [participant], cell)
+        == total_at(participants, cell) + count_at(participant, cell)
+    }
+
     participants.push(participant)
     history = next
   }
@@ -120,8 +147,12 @@ fn next_participant(design: Design, plan: Plan, history: History) -> (Participan
     has_requested_trials(design, result.0) and keeps_required_rules(design, result.0)
   }
 
+  claim if succeeds { has_true_audit(design, result.0) }
+  claim if succeeds { result.1.pair_counts.size == history.pair_counts.size }
   claim if succeeds {
-    spacing.are_the_breaches(result.0.breaches, design.rules, result.0.trials)
+    every cell, count in result.1.pair_counts {
+      count == history.pair_counts[cell] + count_at(result.0, cell)
+    }
   }
 
   // Stream 0 is the plan's.
@@ -159,9 +190,7 @@ fn inspect(design: Design, plan: Plan, number: Size, take trials: List<Trial>) -
     has_requested_trials(design, result) and keeps_required_rules(design, result)
   }
 
-  claim if succeeds {
-    spacing.are_the_breaches(result.breaches, design.rules, result.trials)
-  }
+  claim if succeeds { has_true_audit(design, result) }
 
   if trials.any(trial => trial.condition >= design.conditions.size) {
     panic("a trial has no condition")
