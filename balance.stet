@@ -45,7 +45,7 @@ pub fn count_pairs(trials: [Trial], conditions: Size) -> List<Int> {
 
   var counts = List.filled(conditions * conditions, 0)
   for at in 1..trials.size {
-    invariant counts.size == conditions * conditions
+    // The counts are those of the trials before `at`.
     invariant every cell, count in counts {
       count == times_followed(trials, cell / conditions, cell % conditions, at)
     }

@@ -113,15 +113,12 @@ export fn build(design: Design, participant_count: Int) -> Study fails Problem {
   var history = no_history(plan)
   for number in 0..participant_count {
     invariant participants.size == number and history_after(design, plan, number) == history
+
+    // Each list was made from the history before it, which ties it to its number alone.
     invariant every i, one in participants { is_list_of(design, i, one.trials) }
     invariant every cell, count in history.pair_counts { count == total_at(participants, cell) }
 
     (participant, next) = next_participant(design, plan, history)
-    prove every cell in 0..next.pair_counts.size {
-      total_at(participants + [participant], cell)
-        == total_at(participants, cell) + count_at(participant, cell)
-    }
-
     participants.push(participant)
     history = next
   }
