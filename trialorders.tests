@@ -172,3 +172,22 @@ test "any design gets lists that keep its rules and can be extended, or gets non
     }
   }
 }
+
+test "each trial's picture comes from its condition's pool" (seed: u64) {
+  var design = Design { ..design_of([2, 3, 4], seed), pictures: pool_of("b", 4) + pool_of("a", 7) }
+  for index, pool in ["a", "b", "a"] { design.conditions[index].pool = pool }
+  for participant in build(design, 4).participants {
+    for trial in participant.trials {
+      expect design.pictures[trial.picture].pool == design.conditions[trial.condition].pool
+    }
+  }
+}
+
+test "a refusal is explained in the design's own names" {
+  _ = build(Design { ..design_of([4, 6]), pictures: pool_of("all", 9) }, 1) catch problem {
+    expect explain(problem) == `pool "all" needs 10 pictures, and has 9`
+    return
+  }
+
+  expect false
+}
