@@ -6,6 +6,7 @@ SPEC.md is a brief, so these were decided without the lab. A different answer ch
 - **Do spacing rules reach across a rest?** Here they do, which is the stricter reading. A rest doesn't count as a trial.
 - **Does the trial after a rest "follow" the one before it?** Here it doesn't, so that pair is left out of the balance. No warm-up trial is added, since that would change the requested counts.
 - **Does a picture belong to one condition, or move between them?** Either. Conditions that name the same pool trade its pictures from one participant to the next, and a condition with a pool of its own keeps them.
+- **Is a picture's second showing the same condition as its first?** Here it is, so they're balanced as one. To balance "new" against "old" trials, or to have a study phase before a test phase, the design would need conditions that share a participant's pictures.
 - **What outranks what?** Required rules, then preferred rules, then each participant's balance, then the group's.
 
 ## Rules that must always hold
@@ -14,4 +15,14 @@ SPEC.md is a brief, so these were decided without the lab. A different answer ch
 3. Adding participants under the same seed leaves the earlier participants' lists unchanged.
 4. The audit tells the truth: its counts are those of the lists, and no imbalance or broken preference is left out.
 5. Nobody sees a picture more often than I asked, in two conditions, or from the wrong pool.
-6. When my design leaves room for balance, each pair of conditions comes within one of its fair share.
+6. A pair of conditions that's one or more off its fair share is always flagged, and ordinary designs have none.
+
+## Other rules that a user would notice
+- A design is refused if it has no conditions, a condition with no trials, a repeated name, showings that don't divide the trials, too few pictures in a pool, a picture in a pool that no condition uses, a rule with an unknown condition or fewer than one trial, an empty block or a negative time.
+- Asking for no participants gives an empty study.
+- With no pauses listed, every pause is 0. A rest of 0 ms is still a rest, which suits one that the participant ends.
+- The last block is shorter if the trials don't divide evenly. Conditions are balanced over the whole list, and not within each block.
+- A condition with one trial, or with one picture and a `picture_gap`, has an ideal of 0 for following itself.
+- A preferred rule that forbids a pair makes its ideal 0, as a required one does.
+- If preferred rules can't all be kept, the search minimizes the trials by which they fall short, and not the number of breaches.
+- If the rules allow only a few orders, participants may get the same order of conditions.

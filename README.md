@@ -1,2 +1,83 @@
 # trialorders
-Builds trial sequences for a brain study that balance what follows what. SPEC.md describes it.
+A library that a C++ presentation program calls to get each participant's trial list. It balances what follows what, keeps your spacing rules, rotates pictures among participants, and inserts rests and variable pauses. It returns counts that show the balance, and itemizes what's left over. Showing the pictures and recording the responses are up to you.
+
+## Build it and try it
+```sh
+stet release --lib c trialorders.stet -o dist/c
+(cd dist/c && cc -O2 -c trialorders_rt.c trialorders_try.c)
+c++ -std=c++20 -Idist/c -Ihosts/cpp hosts/cpp/memory_study.cpp \
+  dist/c/*.o dist/c/libtrialorders.a -pthread -o dist/memory_study
+dist/memory_study 12 2027 >dist/trials.csv
+```
+That plans a memory study for 12 participants with seed 2027, and prints its audit. Compile your own program the same way:
+
+```cpp
+#include <iostream>
+#include "trialorders.hpp"
+
+int main() {
+  using namespace trialorders;
+  Design design{
+      .conditions = {{.name = "attend", .trials = 20}, {.name = "ignore", .trials = 20}},
+      .rules = {max_run(0, 4), preferred(max_run(1, 3))},
+      .rests = Rests{.every = 10, .ms = 30000},
+      .pauses_ms = {1000, 1500},
+      .seed = 7,
+  };
+  for (int i = 0; i < 40; i++) design.pictures.push_back({.name = std::to_string(i) + ".png"});
+
+  Study study(design, 2);  // This throws Error if the design is refused.
+  for (const auto &trial : items(study.participants()[0].trials)) {
+    if (trial.rest_ms.is_some) std::cout << "rest " << trial.rest_ms.value << "\n";
+    std::cout << "wait " << trial.pause_ms << ", show " << design.pictures[trial.picture].name << "\n";
+  }
+  for (const auto &pair : items(study.balance().pairs)) {
+    std::cout << pair.first << " then " << pair.second << ": " << pair.count << "\n";  // 18 each
+  }
+}
+```
+Conditions, pictures, rules, trials and participants are all numbered from 0. To add participants, ask for more with the same design. **Keep the whole design and this version of the library** for the length of a study, since a change to either can change every list.
+
+## The design
+- **Conditions** each have a number of `trials`, a `pool` of pictures, and the number of `showings` of each picture, which is 1 unless you want repeats.
+- **Pictures** rotate among the conditions that share their pool. Nobody sees one in two conditions. A pool may have spares, which rotate in too.
+- **Rests** come after each block of `every` trials, apart from the last.
+- **Pauses** come before each trial. Each condition gets every entry of `pauses_ms` equally often, to within one.
+- **Rules** are required unless you wrap them in `preferred`:
+
+| Rule | Meaning |
+|-|-|
+| `max_run(c, n)` | At most n trials of condition c come in a row. |
+| `gap(a, b, n)` | At least n trials come between a trial of a and any later one of b, which may be the same condition. |
+| `picture_gap(c, n)` | At least n trials come between two showings of one of c's pictures. |
+
+## The audit
+| Field | What it has |
+|-|-|
+| `balance.pairs` | For each ordered pair of conditions, its `count`, its `ideal` and its `fit`. Each participant has a balance, and so does the study. |
+| `balance.imbalances` | Each pair whose count isn't the whole number closest to its ideal. It's `rounded` if it's off by less than one, and otherwise `uneven`. |
+| a participant's `breaches` | Each trial that breaks a preferred rule, and which rule. |
+| a participant's `tallies` | Each condition's trials and mean pause. |
+| the study's `picture_use` | For each condition, how many participants see each picture in it, and how many make a full rotation. |
+
+A pair's ideal is in proportion to both conditions' trials. A pair that a rule forbids has an ideal of 0, and the others share its part. Each participant makes up for the rounding of the earlier ones, so it doesn't pile up in the group.
+
+The order comes from a search, which can miss an answer when the rules leave almost no slack. If it can't keep a required rule, you get an error that names the rule, and no lists. If it can't reach balance, you get valid lists with `uneven` pairs, so **read the audit before you run anyone.** A list usually takes milliseconds, and one of 100,000 trials under a second. A long gap with no slack is slow: a `picture_gap` of 400 in 800 trials takes about 25 seconds to refuse.
+
+## What's proved
+For every study that's returned:
+- Each participant has exactly the requested trials in every condition, and no list breaks a required rule. Both are checked on every call, and what's proved is that no list gets past without meeting them.
+- Two studies from the same design and seed have the same lists for the participants that they share.
+- Every pair's count is the true count, for each participant and for the group, and `breaches` has every broken rule and nothing else. `imbalances` has every pair whose `fit` isn't `closest`.
+
+The rest is only tested: that the search finds a valid and balanced order (against every possible order, for lists of up to 7 trials), that a study which has one list can always be extended, the ideals and fits, the pictures, rests, pauses and tallies, and the C++ header.
+
+## Where things are
+| Files | What they do |
+|-|-|
+| trialorders.stet, proved.stet | `build`, and what it promises |
+| design.stet, spacing.stet, trial.stet | The request, the rules and their check, and a list's items |
+| search.stet, moves.stet, strain.stet, skew.stet | The search, its moves, and how it scores rules and balance |
+| shares.stet, balance.stet | The ideal counts, and the audit of pairs |
+| pictures.stet, timing.stet | Picture rotation, rests and pauses |
+| hosts/cpp/ | The C++ header, the small caller and the C++ tests, which test/hosts.sh runs |
