@@ -3,6 +3,7 @@
 #include <cmath>
 #include <cstdlib>
 #include <iostream>
+#include <set>
 #include <thread>
 
 #include "trialorders.hpp"
@@ -79,6 +80,112 @@ static void rests_and_pauses_are_inserted() {
     at++;
   }
   EXPECT(paused_ms == 60 * 1000);
+}
+
+// A rule as the caller means it. Lists are judged by these numbers, and never by reading back a
+// Rule, which would share any slip that the header made in filling it.
+struct Intent {
+  enum { MaxRun, Gap, PictureGap } kind;
+  int64_t condition, trials;
+  int64_t later = 0;  // The condition that ends a Gap.
+
+  Rule rule() const {
+    if (kind == MaxRun) return max_run(condition, trials);
+    return kind == Gap ? gap(condition, later, trials) : picture_gap(condition, trials);
+  }
+
+  // Returns the positions of the trials that break it.
+  std::set<int64_t> broken_in(const trialorders_Participant &participant) const {
+    auto list = items(participant.trials);
+    std::set<int64_t> broken;
+    int64_t run = 0;
+    for (int64_t at = 0; at < std::ssize(list); at++) {
+      run = list[at].condition == condition ? run + 1 : 0;
+      if (run == 0) continue;
+      if (kind == MaxRun && run > trials) broken.insert(at);
+      for (int64_t next = at + 1; next <= at + trials && next < std::ssize(list); next++) {
+        if (kind == Gap && list[next].condition == later) broken.insert(next);
+        if (kind == PictureGap && list[next].picture == list[at].picture) broken.insert(next);
+      }
+    }
+    return broken;
+  }
+};
+
+// No two numbers in a rule are the same, so it means something else if any are swapped.
+static const std::vector<Intent> intents = {
+    {.kind = Intent::MaxRun, .condition = 0, .trials = 2},
+    {.kind = Intent::Gap, .condition = 3, .trials = 2, .later = 1},
+    {.kind = Intent::PictureGap, .condition = 2, .trials = 3},
+};
+
+static void lists_keep_just_the_rules_that_the_caller_wrote() {
+  for (bool is_preferred : {false, true}) {
+    Design design = design_of({24, 10, 12, 8});
+    design.conditions[2].showings = 3;
+    for (const Intent &intent : intents) design.rules.push_back(is_preferred ? preferred(intent.rule()) : intent.rule());
+
+    Study study(design, 20);
+    auto is_kept = [&](const Intent &intent) {
+      return std::ranges::all_of(study.participants(), [&](const auto &one) { return intent.broken_in(one).empty(); });
+    };
+
+    for (const Intent &intent : intents) {
+      Intent stricter = intent;
+      stricter.trials += intent.kind == Intent::MaxRun ? -1 : 1;
+      EXPECT(is_kept(intent) && !is_kept(stricter));
+    }
+  }
+}
+
+static void each_kind_of_rule_is_required_unless_it_is_preferred() {
+  // With one picture each, these trials can't keep any of the rules below.
+  Design design = design_of({1, 6});
+  design.conditions[1].showings = 6;
+  for (auto kind : {Intent::MaxRun, Intent::Gap, Intent::PictureGap}) {
+    Intent intent{.kind = kind, .condition = 1, .trials = 2, .later = 1};
+    design.rules = {intent.rule()};
+    EXPECT(refusal(design) == "found no order for participant 0 that keeps rules[0], which may be impossible");
+
+    design.rules = {preferred(intent.rule())};
+    Study study(design, 3);
+    for (const auto &participant : study.participants()) {
+      std::set<int64_t> listed;
+      for (const auto &breach : items(participant.breaches)) listed.insert(breach.trial);
+      EXPECT(!listed.empty() && listed == intent.broken_in(participant));
+    }
+  }
+}
+
+static void pictures_follow_the_pools_and_showings_that_the_caller_wrote() {
+  Design design{.conditions = {{.name = "once", .trials = 3, .pool = "faces"},
+                               {.name = "thrice", .trials = 6, .pool = "houses", .showings = 3},
+                               {.name = "twice", .trials = 8, .pool = "faces", .showings = 2}}};
+  for (int i = 0; i < 17; i++) design.pictures.push_back({std::to_string(i), i % 3 ? "faces" : "houses"});
+
+  Study study(design, 4);
+  std::vector viewers(3, std::vector<int64_t>(17));
+  for (const auto &participant : study.participants()) {
+    auto list = items(participant.trials);
+    std::set<int64_t> seen;
+    for (const auto &trial : list) {
+      const Condition &condition = design.conditions.at(trial.condition);
+      EXPECT(design.pictures.at(trial.picture).pool == condition.pool);
+      EXPECT(std::ranges::count(list, trial.picture, &trialorders_Trial::picture) == condition.showings);
+      for (const auto &other : list) EXPECT(other.picture != trial.picture || other.condition == trial.condition);
+      if (seen.insert(trial.picture).second) viewers[trial.condition][trial.picture]++;
+    }
+  }
+  for (int i = 0; i < 3; i++) EXPECT(std::ranges::equal(items(study.picture_use()[i].viewers), viewers[i]));
+}
+
+static void every_bit_of_the_seed_matters() {
+  Design design = design_of({10, 10});
+  std::set lists{contents(Study(design, 1).participants()[0])};
+  for (int bit = 0; bit < 64; bit++) {
+    design.seed ^= uint64_t{1} << bit;
+    EXPECT(lists.insert(contents(Study(design, 1).participants()[0])).second);
+  }
 }
 
 static void an_impossible_rule_is_refused_or_itemized() {
@@ -161,6 +268,10 @@ int main() {
   more_participants_leave_earlier_lists_alone();
   pictures_rotate_through_the_conditions();
   rests_and_pauses_are_inserted();
+  lists_keep_just_the_rules_that_the_caller_wrote();
+  each_kind_of_rule_is_required_unless_it_is_preferred();
+  pictures_follow_the_pools_and_showings_that_the_caller_wrote();
+  every_bit_of_the_seed_matters();
   an_impossible_rule_is_refused_or_itemized();
   bad_input_throws_and_the_program_goes_on();
   a_study_outlives_its_design_and_can_be_moved();
