@@ -5,6 +5,7 @@
 
 import random
 import ./design { Design }
+import ./trial { Trial }
 
 type Count = Size where it >= 1
 
@@ -99,4 +100,48 @@ pub fn Rotation.cycles(self) -> List<Int> {
   }
 
   cycles
+}
+
+// Whether each picture in a list is in one condition, from that condition's pool, and shown as
+// often as that condition asks.
+pub spec fn are_as_requested(design: Design, trials: [Trial]) -> Bool {
+  every trial in trials {
+    design.conditions.get(trial.condition) is some(condition)
+      and design.pictures.get(trial.picture) is some(picture)
+      and picture.pool == condition.pool
+      and trials.count(other => other.picture == trial.picture) == condition.showings
+      and every other in trials {
+        if other.picture == trial.picture { other.condition == trial.condition }
+      }
+  }
+}
+
+// Checks a finished list's pictures, without relying on the rotation or the search.
+pub fn pass_check(design: Design, trials: [Trial]) -> Bool {
+  claim result == are_as_requested(design, trials)
+
+  if trials.any(trial => trial.picture >= design.pictures.size) { return false }
+
+  var showings = List.filled(design.pictures.size, 0)
+  var last_condition = List.filled(design.pictures.size, 0)
+  for at, trial in trials {
+    invariant every picture, count in showings {
+      count == trials[..at].count(other => other.picture == picture)
+    }
+
+    invariant every other in trials[..at] { last_condition[other.picture] == other.condition }
+
+    if showings[trial.picture] > 0 and last_condition[trial.picture] != trial.condition {
+      return false
+    }
+
+    showings[trial.picture] += 1
+    last_condition[trial.picture] = trial.condition
+  }
+
+  trials.all(trial => {
+    design.conditions.get(trial.condition) is some(condition)
+      and design.pictures[trial.picture].pool == condition.pool
+      and showings[trial.picture] == condition.showings
+  })
 }

@@ -62,3 +62,26 @@ test "a condition only gets pictures from its own pool" {
   chosen = rotation.pictures_for(each(0..6))
   expect chosen[0].all(picture => picture >= 5) and chosen[1].all(picture => picture < 5)
 }
+
+// Each trial is a condition and a picture. Pictures 0 to 2 are faces, and picture 3 is a house.
+fn is_accepted(shown: [(Size, Size)]) -> Bool {
+  var design = Design {
+    ..design_of([2, 2, 1]),
+    pictures: pool_of("faces", 3) + pool_of("houses", 1),
+  }
+
+  for index, pool in ["faces", "faces", "houses"] { design.conditions[index].pool = pool }
+  for edit condition in design.conditions { condition.showings = condition.trials }
+  trials =
+    shown.map(((condition, picture)) => Trial { condition, picture, rest_ms: none, pause_ms: 0 })
+  pass_check(design, trials)
+}
+
+test "the check refuses each way of misusing a picture" {
+  expect is_accepted([(0, 0), (1, 1), (2, 3), (1, 1), (0, 0)])
+  expect not is_accepted([(0, 0), (0, 0), (0, 0)])                // Too often.
+  expect not is_accepted([(0, 0), (0, 1)])                        // Too seldom.
+  expect not is_accepted([(0, 0), (1, 0)])                        // In two conditions.
+  expect not is_accepted([(2, 2)])                                // From the wrong pool.
+  expect not is_accepted([(2, 4)]) and not is_accepted([(3, 3)])  // Not in the design.
+}

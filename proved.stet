@@ -2,6 +2,7 @@
 // as that of a broken rule, so a slip in those can't hide here too.
 
 import ./design { Design }
+import ./trial { Trial }
 import ./trialorders { build }
 
 // Picks any two trials of any participant's list, and any required rule.
@@ -35,5 +36,20 @@ pub proof fn adding_participants_changes_no_list(design: Design, fewer: Int, mor
 
   claim if build(design, fewer) returns pilot and build(design, more) returns full {
     pilot.participants[who].trials == full.participants[who].trials
+  }
+}
+
+// Picks any two trials of any participant's list, which may be the same one.
+pub proof fn no_picture_is_misused(design: Design, count: Int, who: Size, a: Trial, b: Trial) {
+  require who < count
+
+  claim if build(design, count) returns study {
+    trials = study.participants[who].trials
+    if trials.has(a) and trials.has(b) {
+      design.pictures[a.picture].pool == design.conditions[a.condition].pool
+        and trials.count(trial => trial.picture == a.picture)
+          == design.conditions[a.condition].showings
+        and (a.picture != b.picture or a.condition == b.condition)
+    }
   }
 }

@@ -89,6 +89,10 @@ export fn build(design: Design, participant_count: Int) -> Study fails Problem {
   }
 
   claim if succeeds {
+    every one in result.participants { pictures.are_as_requested(design, one.trials) }
+  }
+
+  claim if succeeds {
     every one in result.participants { has_true_audit(design, one) }
   }
 
@@ -144,6 +148,7 @@ fn next_participant(design: Design, plan: Plan, history: History) -> (Participan
     has_requested_trials(design, result.0) and keeps_required_rules(design, result.0)
   }
 
+  claim if succeeds { pictures.are_as_requested(design, result.0.trials) }
   claim if succeeds { has_true_audit(design, result.0) }
   claim if succeeds { result.1.pair_counts.size == history.pair_counts.size }
   claim if succeeds {
@@ -155,8 +160,8 @@ fn next_participant(design: Design, plan: Plan, history: History) -> (Participan
   // Stream 0 is the plan's.
   number = history.participants
   var rng = random.stream(design.seed, number + 1), slots = List<Size>()
-  var pictures = plan.rotation.pictures_for(number)
-  for edit chosen in pictures {
+  var by_condition = plan.rotation.pictures_for(number)
+  for edit chosen in by_condition {
     rng.shuffle(edit chosen)
     slots.extend(chosen)
   }
@@ -187,6 +192,7 @@ fn inspect(design: Design, plan: Plan, number: Size, take trials: List<Trial>) -
     has_requested_trials(design, result) and keeps_required_rules(design, result)
   }
 
+  claim if succeeds { pictures.are_as_requested(design, result.trials) }
   claim if succeeds { has_true_audit(design, result) }
 
   if trials.any(trial => trial.condition >= design.conditions.size) {
@@ -198,6 +204,8 @@ fn inspect(design: Design, plan: Plan, number: Size, take trials: List<Trial>) -
   for index, condition in design.conditions {
     if tallies[index].trials != condition.trials { panic("a list gained or lost a trial") }
   }
+
+  if not pictures.pass_check(design, trials) { panic("a list misuses a picture") }
 
   breaches = find_breaches(design.rules, trials)
   for breach in breaches {
