@@ -66,6 +66,26 @@ pub spec fn has_true_audit(design: Design, participant: Participant) -> Bool {
       pair.count == balance.times_followed(trials, pair.first, pair.second, trials.size)
     })
     and spacing.are_the_breaches(participant.breaches, design.rules, trials)
+    and participant.tallies.size == design.conditions.size
+    and every index, one in participant.tallies {
+      one.trials == trials.count(trial => trial.condition == index)
+    }
+}
+
+pub spec fn has_true_viewers(
+  design: Design,
+  participants: [Participant],
+  counts: [PictureUse],
+) -> Bool {
+  counts.size == design.conditions.size and every condition, one in counts {
+    one.viewers.size == design.pictures.size and every picture, viewers in one.viewers {
+      viewers == participants.count(participant => sees(participant, condition, picture))
+    }
+  }
+}
+
+pub spec fn sees(participant: Participant, condition: Int, picture: Int) -> Bool {
+  any trial in participant.trials { trial.condition == condition and trial.picture == picture }
 }
 
 pub spec fn total_at(participants: [Participant], cell: Int) -> Int {
@@ -100,6 +120,10 @@ export fn build(design: Design, participant_count: Int) -> Study fails Problem {
   claim if succeeds { balance.is_complete(result.balance, design.conditions.size) }
   claim if succeeds {
     every cell, pair in result.balance.pairs { pair.count == total_at(result.participants, cell) }
+  }
+
+  claim if succeeds {
+    has_true_viewers(design, result.participants, result.picture_use)
   }
 
   // A list depends on the design and its place in the study, and not on the number of participants.
@@ -233,12 +257,27 @@ fn count_picture_use(
   rotation: Rotation,
   participants: [Participant],
 ) -> List<PictureUse> {
-  var counts = rotation.cycles().map(cycle => {
-    PictureUse { viewers: List.filled(design.pictures.size, 0), cycle }
+  claim has_true_viewers(design, participants, result)
+
+  cycles = rotation.cycles()
+  var counts = List.filled_by(design.conditions.size, condition => {
+    PictureUse { viewers: List.filled(design.pictures.size, 0), cycle: cycles[condition] }
   })
 
-  for participant in participants {
-    for (condition, picture) in Set.of(participant.trials.map(t => (t.condition, t.picture))) {
+  for done, participant in participants {
+    invariant has_true_viewers(design, participants[..done], counts)
+
+    spec before = counts
+    shown = Set.of(participant.trials.map(trial => (Int(trial.condition), Int(trial.picture))))
+    prove every c: Int, p: Int { shown.has((c, p)) == sees(participant, c, p) }
+    for (condition, picture) in shown {
+      invariant counts.size == before.size
+      invariant every c, one in counts {
+        one.viewers.size == design.pictures.size and every p, viewers in one.viewers {
+          viewers == before[c].viewers[p] + Int(shown.has((c, p)) and not _rest.has((c, p)))
+        }
+      }
+
       counts[condition].viewers[picture] += 1
     }
   }

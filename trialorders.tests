@@ -43,6 +43,24 @@ test "a picture is shown as often as its condition asks, and only there" {
   expect study.picture_use == [even, even]
 }
 
+test "viewers are counted truly, at the end of a cycle and on either side" (case: SmallCase) {
+  design = Design { ..case.design(), rules: [] }
+  cycle = build(design, 0).picture_use[0].cycle
+  for size in [1, cycle - 1, cycle, cycle + 1] {
+    study = build(design, size)
+    expect study.picture_use.size == design.conditions.size
+    for condition, one in study.picture_use {
+      expect one.viewers == List.filled_by(design.pictures.size, picture => {
+        study.participants.count(participant => {
+          participant.trials.any(trial => trial.condition == condition and trial.picture == picture)
+        })
+      })
+
+      expect (one.viewers.min() == one.viewers.max()) == (size % one.cycle == 0)
+    }
+  }
+}
+
 test "a rule that can't be kept is refused if required, and itemized if preferred" {
   design = Design { ..design_of([3]), rules: [max_run(0, 3), max_run(0, 2)] }
   expect build(design, 2) fails :no_order_found(Impasse { participant: 0, rule: 1 })
@@ -83,6 +101,15 @@ test "the audit shows each condition's trials and mean pause" {
   study = build(Design { ..design_of([4, 2]), pauses_ms: [100, 201] }, 1)
   expect study.participants[0].tallies
     == [Tally { trials: 4, mean_pause_ms: 150.5 }, Tally { trials: 2, mean_pause_ms: 150.5 }]
+}
+
+test "a condition's mean pause is that of its own trials" (case: SmallCase) {
+  for participant in build(Design { ..case.design(), rules: [] }, 2).participants {
+    for condition, one in participant.tallies {
+      own = participant.trials.filter(trial => trial.condition == condition)
+      expect one.mean_pause_ms == F64(own.sum(trial => trial.pause_ms)) / F64(own.size)
+    }
+  }
 }
 
 test "a study with no participants is empty, and has nothing out of balance" {
