@@ -35,6 +35,23 @@ pub spec fn is_complete(balance: Balance, conditions: Int) -> Bool {
     and identical(balance.imbalances, balance.pairs.filter(pair => pair.fit is not :closest))
 }
 
+// Whether a pair's fit is what its own count and ideal make it. The numbers are written out, so
+// that a change to the code's tolerance can't loosen this too.
+pub spec fn has_true_fit(pair: Pair) -> Bool {
+  distance = (F64(pair.count) - pair.ideal).abs()
+  (pair.fit is :closest) == (distance <= 0.5 + 1e-6)
+    and (pair.fit is not :uneven) == (distance < 1.0)
+}
+
+// Whether each pair is judged truly, against its fair share for this many participants.
+pub spec fn is_judged_truly(balance: Balance, fair_shares: [F64], participants: Size) -> Bool {
+  every cell, pair in balance.pairs {
+    has_true_fit(pair)
+      and fair_shares.get(cell) is some(share)
+      and identical(pair.ideal, shares.times(share, participants))
+  }
+}
+
 // Returns how often each pair of conditions occurs, at `first * conditions + second`.
 pub fn count_pairs(trials: [Trial], conditions: Size) -> List<Int> {
   require every trial in trials { trial.condition < conditions }
@@ -59,10 +76,11 @@ pub fn count_pairs(trials: [Trial], conditions: Size) -> List<Int> {
 }
 
 // Compares the counts from some participants' lists with that many fair shares.
-pub fn audit(counts: [Int], conditions: Size, fair_shares: [F64], participants: Int) -> Balance {
+pub fn audit(counts: [Int], conditions: Size, fair_shares: [F64], participants: Size) -> Balance {
   require counts.size == conditions * conditions
   claim is_complete(result, conditions)
   claim every cell, pair in result.pairs { pair.count == counts[cell] }
+  claim is_judged_truly(result, fair_shares, participants)
 
   pairs = List.filled_by(counts.size, cell => {
     count = counts[cell]

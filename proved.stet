@@ -1,9 +1,11 @@
 // What `build` promises, in the lab's terms. These don't use the library's own definitions, such
 // as that of a broken rule, so a slip in those can't hide here too.
 
+import ./balance { Balance, times_followed }
 import ./design { Design }
+import ./shares
 import ./trial { Trial }
-import ./trialorders { build }
+import ./trialorders { build, count_at }
 
 // Picks any two trials of any participant's list, and any required rule.
 pub proof fn no_two_trials_are_too_close(
@@ -51,5 +53,63 @@ pub proof fn no_picture_is_misused(design: Design, count: Int, who: Size, a: Tri
           == design.conditions[a.condition].showings
         and (a.picture != b.picture or a.condition == b.condition)
     }
+  }
+}
+
+// Whether the pair at this cell is itemized as uneven, with this count.
+spec fn flags(audit: Balance, design: Design, cell: Int, seen: Int) -> Bool {
+  any pair in audit.imbalances {
+    pair.first * design.conditions.size + pair.second == cell
+      and pair.count == seen
+      and pair.fit is :uneven
+  }
+}
+
+// Picks any pair of conditions. `seen` is how often it occurs in the list itself.
+pub proof fn no_imbalance_in_a_list_is_hidden(
+  design: Design,
+  count: Int,
+  who: Size,
+  cell: Size,
+  seen: Int,
+) {
+  require who < count and cell < design.conditions.size * design.conditions.size
+
+  claim if build(design, count) returns study {
+    one = study.participants[who]
+    (first, second) = (cell / design.conditions.size, cell % design.conditions.size)
+    ideal = shares.times(shares.fair_shares(design)[cell], 1)
+    if seen == times_followed(one.trials, first, second, one.trials.size) {
+      (F64(seen) - ideal).abs() < 1.0 or flags(one.balance, design, cell, seen)
+    }
+  }
+}
+
+pub proof fn no_imbalance_in_the_group_is_hidden(
+  design: Design,
+  count: Int,
+  cell: Size,
+  seen: Int,
+) {
+  require cell < design.conditions.size * design.conditions.size
+
+  claim if build(design, count) returns study {
+    (first, second) = (cell / design.conditions.size, cell % design.conditions.size)
+    ideal = shares.times(shares.fair_shares(design)[cell], count)
+    if seen == study.participants.sum(
+      one => times_followed(one.trials, first, second, one.trials.size)
+    ) {
+      (F64(seen) - ideal).abs() < 1.0 or flags(study.balance, design, cell, seen)
+    }
+  }
+
+  if build(design, count) returns study {
+    (first, second) = (cell / design.conditions.size, cell % design.conditions.size)
+    prove every one in study.participants {
+      count_at(one, cell) == times_followed(one.trials, first, second, one.trials.size)
+    }
+
+    prove study.balance.pairs[cell].count
+      == study.participants.sum(one => times_followed(one.trials, first, second, one.trials.size))
   }
 }

@@ -67,6 +67,10 @@ fn is_ruled_out(design: Design, first: Int, second: Int) -> Bool {
 
 // Returns a pair's ideal count over several participants, which is exactly whole if it should be.
 pub fn times(share: F64, participants: Int) -> F64 {
+  spec product = share * F64(participants)
+
+  claim identical(result, product) or (product - result).abs() < 1e-6
+
   ideal = share * F64(participants)
   if (ideal - ideal.round()).abs() < tolerance { ideal.round() } else { ideal }
 }

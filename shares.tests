@@ -41,3 +41,40 @@ test "a forced order has its own counts as its shares" {
   expect ideals(design_of([1, 1]), 2) == [0.0, 1.0, 1.0, 0.0]
   expect ideals(design_of([1])) == [0.0]
 }
+
+type Many = Int where 2 <= it <= 200
+type TrialCounts = List<Many> where 1 <= it.size <= 6
+
+test "with no pair ruled out, the shares are those of the plain formula" (
+  counts: TrialCounts,
+  block: Many?,
+) {
+  rests = block.map(size => Rests { every: size, ms: 0 })
+  total = counts.sum()
+  var pairs = 0
+  for at in 1..total { pairs += Int(at % (rests?.every else total) != 0) }
+
+  fair = fair_shares(Design { ..design_of(counts.map(n => Int(n))), rests })
+  expect fair.size == counts.size * counts.size
+  for first, a in counts {
+    for second, b in counts {
+      expected = F64(pairs * a * b) / F64(total * total)
+      expect (fair[first * counts.size + second] - expected).abs() < 1e-9
+    }
+  }
+}
+
+test "with some pairs ruled out, each condition still leads and follows in proportion" {
+  counts = each([20, 20, 12], [26, 21, 18])
+  (first, second) = (each(0..3), each(0..3))
+  fair = fair_shares(Design { ..design_of(counts), rules: [gap(first, second, 1), max_run(2, 1)] })
+  for cell, share in fair {
+    expect (share == 0.0) == (cell == 3 * first + second or cell == 8)
+  }
+
+  for i, trials in counts {
+    expected = F64(trials * (counts.sum() - 1)) / F64(counts.sum())
+    expect (fair[3 * i] + fair[3 * i + 1] + fair[3 * i + 2] - expected).abs() < 1e-9
+    expect (fair[i] + fair[3 + i] + fair[6 + i] - expected).abs() < 1e-9
+  }
+}

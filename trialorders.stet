@@ -126,6 +126,13 @@ export fn build(design: Design, participant_count: Int) -> Study fails Problem {
     has_true_viewers(design, result.participants, result.picture_use)
   }
 
+  // The ideals come from the design alone, and the fits from the counts and the ideals.
+  claim if succeeds {
+    fair = shares.fair_shares(design)
+    balance.is_judged_truly(result.balance, fair, participant_count)
+      and every one in result.participants { balance.is_judged_truly(one.balance, fair, 1) }
+  }
+
   // A list depends on the design and its place in the study, and not on the number of participants.
   claim if succeeds {
     every number, one in result.participants { is_list_of(design, number, one.trials) }
@@ -174,6 +181,7 @@ fn next_participant(design: Design, plan: Plan, history: History) -> (Participan
 
   claim if succeeds { pictures.are_as_requested(design, result.0.trials) }
   claim if succeeds { has_true_audit(design, result.0) }
+  claim if succeeds { balance.is_judged_truly(result.0.balance, plan.shares, 1) }
   claim if succeeds { result.1.pair_counts.size == history.pair_counts.size }
   claim if succeeds {
     every cell, count in result.1.pair_counts {
@@ -218,6 +226,7 @@ fn inspect(design: Design, plan: Plan, number: Size, take trials: List<Trial>) -
 
   claim if succeeds { pictures.are_as_requested(design, result.trials) }
   claim if succeeds { has_true_audit(design, result) }
+  claim if succeeds { balance.is_judged_truly(result.balance, plan.shares, 1) }
 
   if trials.any(trial => trial.condition >= design.conditions.size) {
     panic("a trial has no condition")
