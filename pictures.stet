@@ -75,7 +75,7 @@ fn unevenness(places: Int, size: Int, step: Int) -> Int {
 }
 
 // Returns each condition's pictures for a participant, as positions in the design's pictures.
-pub fn Rotation.pictures_for(self, participant: Size) -> List<List<Size>> {
+fn Rotation.pictures_for(self, participant: Size) -> List<List<Size>> {
   var chosen = List.filled(@needs.size, List<Size>())
   for ring in @rings {
     var at = participant % ring.pictures.size * ring.step
@@ -88,6 +88,41 @@ pub fn Rotation.pictures_for(self, participant: Size) -> List<List<Size>> {
   }
 
   chosen
+}
+
+// Returns a participant's picture for each of the search's slots.
+pub fn Rotation.deal(self, participant: Size, edit rng: random.Rng) -> List<Size> {
+  claim are_distinct(result)
+
+  var by_condition = @pictures_for(participant), slots = List<Size>()
+  for edit chosen in by_condition {
+    rng.shuffle(edit chosen)
+    slots.extend(chosen)
+  }
+
+  if has_repeat(slots) { panic("a picture was dealt twice") }
+  slots
+}
+
+pub spec fn are_distinct(slots: [Size]) -> Bool {
+  every i in 0..slots.size {
+    every j in 0..i { slots[i] != slots[j] }
+  }
+}
+
+fn has_repeat(slots: [Size]) -> Bool {
+  claim result == not are_distinct(slots)
+
+  var is_dealt = List.filled((slots.max() else 0) + 1, false)
+  for at, picture in slots {
+    invariant are_distinct(slots[..at])
+    invariant every other, dealt in is_dealt { dealt == slots[..at].has(other) }
+
+    if is_dealt[picture] { return true }
+    is_dealt[picture] = true
+  }
+
+  false
 }
 
 // Returns, for each condition, how many participants it takes to show all of its pool's pictures

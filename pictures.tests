@@ -85,3 +85,5 @@ test "the check refuses each way of misusing a picture" {
   expect not is_accepted([(2, 2)])                                // From the wrong pool.
   expect not is_accepted([(2, 4)]) and not is_accepted([(3, 3)])  // Not in the design.
 }
+
+expect has_repeat([3, 0, 3]) and not has_repeat([3, 0, 1])

@@ -4,6 +4,7 @@
 import ./balance { Balance, times_followed }
 import ./design { Design }
 import ./shares
+import ./spacing { MaxRun, breaks }
 import ./trial { Trial }
 import ./trialorders { build, count_at }
 
@@ -31,14 +32,38 @@ pub proof fn no_two_trials_are_too_close(
         or any i in early..=late { study.participants[who].trials[i].condition != run.condition }
     }
   }
+
+  // Without this, the proof needs a long search.
+  if build(design, count) returns study and late < study.participants[who].trials.size {
+    if design.rules[rule].spacing is :max_run(run) {
+      a_long_run_breaks_its_rule(run, study.participants[who].trials, early, late)
+    }
+  }
+}
+
+proof fn a_long_run_breaks_its_rule(run: MaxRun, trials: [Trial], early: Size, late: Size) {
+  require early < late < trials.size
+  claim late - early + 1 <= run.trials
+    or breaks(:max_run(run), trials, late)
+    or any i in early..=late { trials[i].condition != run.condition }
 }
 
 pub proof fn adding_participants_changes_no_list(design: Design, fewer: Int, more: Int, who: Size) {
   require who < fewer <= more
 
   claim if build(design, fewer) returns pilot and build(design, more) returns full {
-    pilot.participants[who].trials == full.participants[who].trials
+    identical(pilot.participants[who], full.participants[who])
   }
+}
+
+// A pilot that works is never followed by a refusal, whether the next study is larger or smaller.
+pub fn a_study_can_be_resized(design: Design, pilot_count: Int, full_count: Int) -> Bool {
+  require pilot_count >= 1 and full_count >= 1
+  claim result
+
+  _ = build(design, pilot_count) catch _ { return true }
+  _ = build(design, full_count) catch _ { return false }
+  true
 }
 
 // Picks any two trials of any participant's list, which may be the same one.
@@ -82,6 +107,14 @@ pub proof fn no_imbalance_in_a_list_is_hidden(
     if seen == times_followed(one.trials, first, second, one.trials.size) {
       (F64(seen) - ideal).abs() < 1.0 or flags(one.balance, design, cell, seen)
     }
+  }
+
+  // The audit has the same count, so its fit is about `seen`.
+  if build(design, count) returns study {
+    one = study.participants[who]
+    (first, second) = (cell / design.conditions.size, cell % design.conditions.size)
+    prove one.balance.pairs[cell].count
+      == times_followed(one.trials, first, second, one.trials.size)
   }
 }
 

@@ -71,7 +71,7 @@ pub fn find_order(
   }
 
   // A shuffle is the fairest start, but tight rules can be out of its reach. The last resort means
-  // that once one participant has a list, a study can always be extended.
+  // that once one participant has a list, the next can have a stirred version of it.
   for start in [evenly_spread(design, edit rng), copy previous] {
     if best.strain() == (0, 0) or start.is_empty() { break }
 

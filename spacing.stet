@@ -64,6 +64,13 @@ pub spec fn breaks(spacing: Spacing, trials: [Trial], at: Int) -> Bool {
   }
 }
 
+pub spec fn keeps_required(rules: [Rule], trials: [Trial]) -> Bool {
+  every rule in rules {
+    rule.strength is :preferred
+      or every at in 0..trials.size { not breaks(rule.spacing, trials, at) }
+  }
+}
+
 // Whether these are the places where the rules are broken, with none missing and none made up.
 pub spec fn are_the_breaches(breaches: [Breach], rules: [Rule], trials: [Trial]) -> Bool {
   (every breach in breaches {
@@ -76,6 +83,27 @@ pub spec fn are_the_breaches(breaches: [Breach], rules: [Rule], trials: [Trial])
         }
       }
     }
+}
+
+// Whether two lists have the same order of conditions, and `other` only repeats a picture where
+// `model` does.
+pub spec fn is_patterned_on(other: [Trial], model: [Trial]) -> Bool {
+  other.size == model.size and every at in 0..other.size {
+    other[at].condition == model[at].condition and every i in 0..at {
+      if other[i].picture == other[at].picture { model[i].picture == model[at].picture }
+    }
+  }
+}
+
+pub proof fn same_pattern_keeps_rules(rules: [Rule], other: [Trial], model: [Trial]) {
+  require is_patterned_on(other, model)
+  claim if keeps_required(rules, model) { keeps_required(rules, other) }
+
+  prove every rule in rules {
+    every at in 0..other.size {
+      if breaks(rule.spacing, other, at) { breaks(rule.spacing, model, at) }
+    }
+  }
 }
 
 fn Spacing.is_broken_by(self, trials: [Trial], at: Size) -> Bool {

@@ -30,6 +30,11 @@ pub fn add_timing(
   participant: Size,
   edit rng: random.Rng,
 ) -> List<Trial> {
+  claim result.size == order.size
+  claim every at, trial in result {
+    trial.condition == order[at].condition and trial.picture == order[at].picture
+  }
+
   var pauses = List<List<Int>>(), trials = List<Trial>()
   for condition in design.conditions {
     pauses.push(deal_pauses(ring, condition.trials, participant, edit rng))

@@ -52,11 +52,7 @@ pub spec fn has_requested_trials(design: Design, participant: Participant) -> Bo
 }
 
 pub spec fn keeps_required_rules(design: Design, participant: Participant) -> Bool {
-  every rule in design.rules {
-    rule.strength is :preferred or every at in 0..participant.trials.size {
-      not spacing.breaks(rule.spacing, participant.trials, at)
-    }
-  }
+  spacing.keeps_required(design.rules, participant.trials)
 }
 
 pub spec fn has_true_audit(design: Design, participant: Participant) -> Bool {
@@ -135,8 +131,11 @@ export fn build(design: Design, participant_count: Int) -> Study fails Problem {
 
   // A list depends on the design and its place in the study, and not on the number of participants.
   claim if succeeds {
-    every number, one in result.participants { is_list_of(design, number, one.trials) }
+    every number, one in result.participants { is_participant(design, number, one) }
   }
+
+  // A study is refused just when its first participant is.
+  claim if participant_count >= 1 { succeeds == has_first_list(design) }
 
   if participant_count < 0 { fail :negative_participants }
   design.check()
@@ -150,7 +149,8 @@ export fn build(design: Design, participant_count: Int) -> Study fails Problem {
     invariant participants.size == number and history_after(design, plan, number) == history
 
     // Each list was made from the history before it, which ties it to its number alone.
-    invariant every i, one in participants { is_list_of(design, i, one.trials) }
+    invariant every i, one in participants { is_participant(design, i, one) }
+    invariant if number > 0 { has_first_list(design) and has_fallback(design, history) }
     invariant every cell, count in history.pair_counts { count == total_at(participants, cell) }
 
     (participant, next) = next_participant(design, plan, history)
@@ -189,19 +189,16 @@ fn next_participant(design: Design, plan: Plan, history: History) -> (Participan
     }
   }
 
+  // Only the first participant can be refused.
+  claim if has_fallback(design, history) { succeeds }
+  claim if succeeds { has_fallback(design, result.1) }
+
   // Stream 0 is the plan's.
   number = history.participants
-  var rng = random.stream(design.seed, number + 1), slots = List<Size>()
-  var by_condition = plan.rotation.pictures_for(number)
-  for edit chosen in by_condition {
-    rng.shuffle(edit chosen)
-    slots.extend(chosen)
-  }
-
-  order = search.find_order(design, targets_for(plan, history), history.last_order, edit rng)
-  stimuli = order.map(stimulus => Stimulus { ..stimulus, picture: slots[stimulus.picture] })
-  trials = timing.add_timing(design, stimuli, plan.pauses, number, edit rng)
-  participant = inspect(design, plan, number, trials)
+  var rng = random.stream(design.seed, number + 1)
+  slots = plan.rotation.deal(number, edit rng)
+  found = search.find_order(design, targets_for(plan, history), history.last_order, edit rng)
+  (participant, order) = finish_or_fall_back(design, plan, history, found, slots, edit rng)
 
   pair_counts = List.filled_by(history.pair_counts.size, cell => {
     history.pair_counts[cell] + participant.balance.pairs[cell].count
@@ -218,6 +215,61 @@ fn targets_for(plan: Plan, history: History) -> search.Targets {
   search.Targets { own: plan.shares.map(share => shares.times(share, 1)), group }
 }
 
+// The search is meant to find a valid order whenever the participant before had one. If it ever
+// doesn't, that participant's order is used again, so a study under way doesn't depend on it.
+fn finish_or_fall_back(
+  design: Design,
+  plan: Plan,
+  history: History,
+  take found: List<Stimulus>,
+  slots: [Size],
+  edit rng: random.Rng,
+) -> (Participant, List<Stimulus>) {
+  proved require pictures.are_distinct(slots)
+
+  number = history.participants
+  participant = finish(design, plan, number, found, slots, edit rng) catch problem {
+    if number == 0 { fail problem }
+    return (finish(design, plan, number, history.last_order, slots, edit rng), history.last_order)
+  }
+
+  (participant, found)
+}
+
+// Gives an order its pictures and timing, and then checks and audits it.
+fn finish(
+  design: Design,
+  plan: Plan,
+  number: Size,
+  order: [Stimulus],
+  slots: [Size],
+  edit rng: random.Rng,
+) -> Participant {
+  proved require pictures.are_distinct(slots)
+
+  // Whether an order is accepted doesn't depend on whose pictures and pauses it's given.
+  claim succeeds == spacing.keeps_required(design.rules, untimed(order))
+
+  stimuli = order.map(stimulus => Stimulus { ..stimulus, picture: slots[stimulus.picture] })
+  trials = timing.add_timing(design, stimuli, plan.pauses, number, edit rng)
+  proof spacing.same_pattern_keeps_rules(design.rules, trials, untimed(order))
+  proof spacing.same_pattern_keeps_rules(design.rules, untimed(order), trials)
+  inspect(design, plan, number, trials)
+}
+
+spec fn untimed(order: [Stimulus]) -> [Trial] {
+  order.map(one => Trial {
+    condition: one.condition,
+    picture: one.picture,
+    rest_ms: none,
+    pause_ms: 0,
+  })
+}
+
+spec fn has_fallback(design: Design, history: History) -> Bool {
+  history.participants > 0 and spacing.keeps_required(design.rules, untimed(history.last_order))
+}
+
 // Checks and audits a finished list, without relying on how it was made.
 fn inspect(design: Design, plan: Plan, number: Size, take trials: List<Trial>) -> Participant {
   claim if succeeds {
@@ -227,6 +279,7 @@ fn inspect(design: Design, plan: Plan, number: Size, take trials: List<Trial>) -
   claim if succeeds { pictures.are_as_requested(design, result.trials) }
   claim if succeeds { has_true_audit(design, result) }
   claim if succeeds { balance.is_judged_truly(result.balance, plan.shares, 1) }
+  claim succeeds == spacing.keeps_required(design.rules, trials)
 
   if trials.any(trial => trial.condition >= design.conditions.size) {
     panic("a trial has no condition")
@@ -294,11 +347,16 @@ fn count_picture_use(
   counts
 }
 
-// Whether these are the trials of the participant with this number, however many come after.
-pub spec fn is_list_of(design: Design, number: Int, trials: [Trial]) -> Bool {
+// Whether this is the list and audit of the participant with this number, however many come after.
+pub spec fn is_participant(design: Design, number: Int, one: Participant) -> Bool {
   history_after(design, plan_for(design), number) is some(history)
     and try_next(design, plan_for(design), history) is some((participant, _))
-    and participant.trials == trials
+    and identical(participant, one)
+}
+
+// Whether the design is well formed, and its first participant gets a list.
+pub spec fn has_first_list(design: Design) -> Bool {
+  design.check() returns _ and history_after(design, plan_for(design), 1) is not none
 }
 
 spec fn history_after(design: Design, plan: Plan, count: Int) -> History? {

@@ -218,3 +218,32 @@ test "a refusal is explained in the design's own names" {
 
   expect false
 }
+
+test "if the search fails a later participant, they get the last order with their own pictures" {
+  design = Design { ..design_of([2, 1]), rules: [max_run(0, 1)] }
+  plan = plan_for(design)
+  (_, history) = next_participant(design, plan, no_history(plan))
+  broken = [0, 1, 2].map(slot => Stimulus { condition: slot / 2, picture: slot })
+  slots: List<Size> = [2, 0, 1]
+  var rng = random.new(1)
+  expect finish_or_fall_back(
+    design,
+    plan,
+    no_history(plan),
+    broken,
+    slots,
+    edit rng,
+  ) fails :no_order_found(Impasse { participant: 0, rule: 0 })
+
+  (second, order) = finish_or_fall_back(design, plan, history, broken, slots, edit rng)
+  expect order == history.last_order
+  expect second.trials.map(trial => Int(trial.condition)) == [0, 1, 0]
+  expect second.trials.map(trial => trial.picture) == order.map(one => slots[one.picture])
+}
+
+// Falling back would hide a search that had stopped working, if nothing looked for it.
+test "participants get different orders of conditions, even when a rule has little slack" {
+  study = build(Design { ..design_of([36, 12]), rules: [gap(1, 1, 3)] }, 8)
+  orders = study.participants.map(one => one.trials.map(trial => trial.condition))
+  for at in 1..orders.size { expect orders[at] != orders[at - 1] }
+}
