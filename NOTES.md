@@ -3,6 +3,7 @@
 ## Open questions
 SPEC.md is a brief, so these were decided without the lab. A different answer changes the lists that a seed gives, so settle them before a study begins.
 
+- **May every list change, so that groups come closer to rule 6?** Today an ordinary design's group can break its second half. Of generated ones with 48 participants, about one in seven ends with a pair that's one or more off, by up to about two. The audit flags it. Each list is rounded with no thought for later ones, which can leave the next participant no balanced list that mends the group. Steering each list to the nearest counts wouldn't cure that (48, 9 and 6 trials still drift), so it takes planning ahead. The lists were left as they are, since a study may be under way.
 - **Do spacing rules reach across a rest?** Here they do, which is the stricter reading. A rest doesn't count as a trial.
 - **Does the trial after a rest "follow" the one before it?** Here it doesn't, so that pair is left out of the balance. No warm-up trial is added, since that would change the requested counts.
 - **Does a picture belong to one condition, or move between them?** Either. Conditions that name the same pool trade its pictures from one participant to the next, and a condition with a pool of its own keeps them.
@@ -15,7 +16,9 @@ SPEC.md is a brief, so these were decided without the lab. A different answer ch
 3. Adding participants under the same seed leaves the earlier participants' lists unchanged.
 4. The audit tells the truth: its counts are those of the lists, and no imbalance or broken preference is left out.
 5. Nobody sees a picture more often than I asked, in two conditions, or from the wrong pool.
-6. A pair of conditions that's one or more off its fair share is always flagged, and ordinary designs have none.
+6. A pair of conditions that's one or more off its fair share is always flagged, and ordinary designs have none. **Groups don't always meet the second half yet** (see the first question), and mustn't drift further than README.md says.
+
+An ordinary design has 2 to 6 conditions of 2 to 100 trials each, and rests no oftener than every 10 trials. Its rules, if it has any, leave slack: a `max_run` of 3 or 4 on a condition with at most a third of the trials, or a `gap` of 1 or 2 from itself on one with at most a fifth. The fixed designs that the tests expect to be balanced count too.
 
 ## Other rules that a user would notice
 - A design is refused if it has no conditions, a condition with no trials, a repeated name, showings that don't divide the trials, too few pictures in a pool, a picture in a pool that no condition uses, a rule with an unknown condition or fewer than one trial, an empty block or a negative time.

@@ -60,7 +60,9 @@ Conditions, pictures, rules, trials and participants are all numbered from 0. To
 | a participant's `tallies` | Each condition's trials and mean pause. |
 | the study's `picture_use` | For each condition, how many participants see each picture in it, and how many make a full rotation. |
 
-A pair's ideal is in proportion to both conditions' trials. A pair that a rule forbids has an ideal of 0, and the others share its part. Each participant makes up for the rounding of the earlier ones, so it doesn't pile up in the group.
+A pair's ideal is in proportion to both conditions' trials. A pair that a rule forbids has an ideal of 0, and the others share its part. Each participant makes up for the rounding of the earlier ones, as far as their own balance allows.
+
+**The group can have an `uneven` pair even if no participant does.** For ordinary designs, which NOTES.md defines, the worst found was 2.03 off with up to 100 participants, and 2.85 with up to 1,000. Those are measured, and not guaranteed. Another seed may help. If a design makes every list round the same way, as a rest after every second trial or a tight `max_run` can, the group drifts further with each participant.
 
 The order comes from a search, which can miss an answer when the rules leave almost no slack. If it can't keep a required rule, you get an error that names the rule, and no lists. If it can't reach balance, you get valid lists with `uneven` pairs, so **read the audit before you run anyone.** A list usually takes milliseconds, and one of 100,000 trials under a second. A long gap with no slack is slow: a `picture_gap` of 400 in 800 trials takes about 25 seconds to refuse.
 
