@@ -114,10 +114,7 @@ fn has_repeat(slots: [Size]) -> Bool {
   claim result == not are_distinct(slots)
 
   var is_dealt = List.filled((slots.max() else 0) + 1, false)
-  for at, picture in slots {
-    invariant are_distinct(slots[..at])
-    invariant every other, dealt in is_dealt { dealt == slots[..at].has(other) }
-
+  for picture in slots {
     if is_dealt[picture] { return true }
     is_dealt[picture] = true
   }

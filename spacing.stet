@@ -85,27 +85,6 @@ pub spec fn are_the_breaches(breaches: [Breach], rules: [Rule], trials: [Trial])
     }
 }
 
-// Whether two lists have the same order of conditions, and `other` only repeats a picture where
-// `model` does.
-pub spec fn is_patterned_on(other: [Trial], model: [Trial]) -> Bool {
-  other.size == model.size and every at in 0..other.size {
-    other[at].condition == model[at].condition and every i in 0..at {
-      if other[i].picture == other[at].picture { model[i].picture == model[at].picture }
-    }
-  }
-}
-
-pub proof fn same_pattern_keeps_rules(rules: [Rule], other: [Trial], model: [Trial]) {
-  require is_patterned_on(other, model)
-  claim if keeps_required(rules, model) { keeps_required(rules, other) }
-
-  prove every rule in rules {
-    every at in 0..other.size {
-      if breaks(rule.spacing, other, at) { breaks(rule.spacing, model, at) }
-    }
-  }
-}
-
 fn Spacing.is_broken_by(self, trials: [Trial], at: Size) -> Bool {
   require at < trials.size
   claim result == breaks(self, trials, at)

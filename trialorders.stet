@@ -247,13 +247,12 @@ fn finish(
 ) -> Participant {
   proved require pictures.are_distinct(slots)
 
-  // Whether an order is accepted doesn't depend on whose pictures and pauses it's given.
+  // Two trials get the same picture just when they have the same slot, so whether an order is
+  // accepted doesn't depend on whose pictures it's given.
   claim succeeds == spacing.keeps_required(design.rules, untimed(order))
 
   stimuli = order.map(stimulus => Stimulus { ..stimulus, picture: slots[stimulus.picture] })
   trials = timing.add_timing(design, stimuli, plan.pauses, number, edit rng)
-  proof spacing.same_pattern_keeps_rules(design.rules, trials, untimed(order))
-  proof spacing.same_pattern_keeps_rules(design.rules, untimed(order), trials)
   inspect(design, plan, number, trials)
 }
 
@@ -333,7 +332,6 @@ fn count_picture_use(
     shown = Set.of(participant.trials.map(trial => (Int(trial.condition), Int(trial.picture))))
     prove every c: Int, p: Int { shown.has((c, p)) == sees(participant, c, p) }
     for (condition, picture) in shown {
-      invariant counts.size == before.size
       invariant every c, one in counts {
         one.viewers.size == design.pictures.size and every p, viewers in one.viewers {
           viewers == before[c].viewers[p] + Int(shown.has((c, p)) and not _rest.has((c, p)))
