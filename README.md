@@ -67,12 +67,24 @@ A pair's ideal is in proportion to both conditions' trials. A pair that a rule f
 The order comes from a search, which can miss an answer when the rules leave almost no slack. If it can't keep a required rule, you get an error that names the rule, and no lists. If it can't reach balance, you get valid lists with `uneven` pairs, so **read the audit before you run anyone.** A list usually takes milliseconds, and one of 100,000 trials under a second. A long gap with no slack is slow: a `picture_gap` of 400 in 800 trials takes about 25 seconds to refuse.
 
 ## What's proved
-For every study that's returned:
-- Each participant has exactly the requested trials in every condition, and no list breaks a required rule. Both are checked on every call, and what's proved is that no list gets past without meeting them.
-- Two studies from the same design and seed have the same lists for the participants that they share.
-- Every pair's count is the true count, for each participant and for the group, and `breaches` has every broken rule and nothing else. `imbalances` has every pair whose `fit` isn't `closest`.
+**Checked on every call.** What's proved of these is that no list is returned without meeting them:
+- Each participant has exactly the requested trials in every condition.
+- No list breaks a required rule.
+- Each picture in a list is in one condition, from that condition's pool, and shown exactly as often as it asks.
 
-The rest is only tested: that the search finds a valid and balanced order (against every possible order, for lists of up to 7 trials), that a study which has one list can always be extended, the ideals and fits, the pictures, rests, pauses and tallies, and the C++ header.
+**Proved of the results:**
+- Two studies from the same design and seed have the same lists and audits for the participants that they share.
+- If a design gives a study of at least one participant, it isn't refused for any larger or smaller such study. Were the search ever to fail a later participant, they'd get the previous order of conditions, with their own pictures and pauses.
+- Every pair's `count` is the true count, for each participant and for the group. So are each picture's `viewers` and each tally's `trials`. `breaches` has every broken rule and nothing else.
+- Every pair's `fit` is the right one for its `count` and `ideal`, and `imbalances` has just the pairs that aren't `closest`. So a pair that's one or more off is always itemized as `uneven`. The `ideal` is the design's share times the participants, to within a millionth. Working out that share is only tested.
+
+**Where the proofs stop.** They don't cover the C++ header, or show that a call finishes. A call that runs out of memory, or that one of the library's checks for its own bugs stops, throws Error and gives no lists, even if a smaller study worked.
+
+**Only tested:**
+- That the search finds a valid and balanced order: against every possible order for lists of up to 7 trials, and on 200 generated ordinary designs.
+- How far a group drifts. Those 200 stay less than 2 off at every size up to 48 participants, and five fixed designs are followed to 500 or 1,000. Equal conditions with no rules or rests stay less than 1 off, if each one's trials are a multiple of the number of conditions.
+- The shares, how evenly pictures rotate and their `cycle`, rests, pauses and mean pauses, and which designs are refused as malformed.
+- The C++ header. Its tests hold the lists against the rules, pools and showings that the caller wrote.
 
 ## Where things are
 | Files | What they do |
@@ -81,5 +93,6 @@ The rest is only tested: that the search finds a valid and balanced order (again
 | design.stet, spacing.stet, trial.stet | The request, the rules and their check, and a list's items |
 | search.stet, moves.stet, strain.stet, skew.stet | The search, its moves, and how it scores rules and balance |
 | shares.stet, balance.stet | The ideal counts, and the audit of pairs |
-| pictures.stet, timing.stet | Picture rotation, rests and pauses |
+| pictures.stet, timing.stet | Picture rotation and its check, rests and pauses |
+| tests/drift.tests | When a group is uneven, and why |
 | hosts/cpp/ | The C++ header, the small caller and the C++ tests, which test/hosts.sh runs |
