@@ -305,7 +305,12 @@ static Design ordinary_design(uint64_t seed) {
 
 // Rule 6 asks for a limit of 1, which a group doesn't always meet. These hold it to what it does meet.
 static void ordinary_groups_stay_near_their_fair_share() {
-  for (uint64_t seed = 1; seed <= 200; seed++) expect_drift_under(2, ordinary_design(seed), 48);
+  std::vector<std::jthread> threads;
+  for (uint64_t first = 1; first <= 4; first++) {
+    threads.emplace_back([first] {
+      for (uint64_t seed = first; seed <= 200; seed += 4) expect_drift_under(2, ordinary_design(seed), 48);
+    });
+  }
 
   auto without_rests = [](const std::vector<int64_t> &trials) {
     Design design = design_of(trials);
