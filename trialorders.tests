@@ -112,6 +112,15 @@ test "a condition's mean pause is that of its own trials" (case: SmallCase) {
   }
 }
 
+test "the pauses vary when each picture is a condition of its own" {
+  design = Design { ..design_of(List.filled(24, 1)), pauses_ms: [1000, 3000, 8000] }
+  for participant in build(design, 3).participants {
+    for pause in design.pauses_ms {
+      expect participant.trials.count(trial => trial.pause_ms == pause) == 8
+    }
+  }
+}
+
 test "a study with no participants is empty, and has nothing out of balance" {
   study = build(design_of([4, 2]), 0)
   expect study.participants.is_empty() and study.balance.imbalances.is_empty()
