@@ -50,6 +50,29 @@ test "a condition gets each pause equally often, to within one" (
   }
 }
 
+type Handful = Int where 1 <= it <= 5
+type TrialCounts = List<Handful> where 1 <= it.size <= 12
+
+test "conditions of one size share out the pauses if they're short, and otherwise match" (
+  counts: TrialCounts,
+  kinds: Few,
+  participant: Size,
+  seed: u64,
+) {
+  pauses_ms = List.filled_by(kinds, i => 100 * i)
+  trials = timed(Design { ..design_of(counts.map(n => Int(n)), seed), pauses_ms }, participant)
+  for size in counts {
+    dealt = trials.filter(trial => counts[trial.condition] == size).map(trial => trial.pause_ms)
+    if size < kinds {
+      for pause in pauses_ms {
+        expect dealt.size / kinds <= dealt.count(ms => ms == pause) <= dealt.size.ceil_div(kinds)
+      }
+    } else {
+      for own in dealt.chunks(size) { expect own.sorted() == dealt[..size].sorted() }
+    }
+  }
+}
+
 test "the pauses don't come in a pattern" {
   pauses = timed(Design { ..design_of([40]), pauses_ms: [1, 2] }).map(trial => trial.pause_ms)
   expect pauses[..38] != pauses[2..]
