@@ -42,7 +42,7 @@ Conditions, pictures, rules, trials and participants are all numbered from 0. To
 - **Conditions** each have a number of `trials`, a `pool` of pictures, and the number of `showings` of each picture, which is 1 unless you want repeats.
 - **Pictures** rotate among the conditions that share their pool. Nobody sees one in two conditions. A pool may have spares, which rotate in too.
 - **Rests** come after each block of `every` trials, apart from the last.
-- **Pauses** come before each trial. Each condition gets every entry of `pauses_ms` equally often, to within one.
+- **Pauses** come before each trial. Each condition gets every entry of `pauses_ms` equally often, to within one. Conditions of the same size get the same pauses, unless they have fewer trials than there are entries. Then they share the entries evenly between them.
 - **Rules** are required unless you wrap them in `preferred`:
 
 | Rule | Meaning |

@@ -1,7 +1,7 @@
 // Adds rest breaks and variable pauses to an order of stimuli.
 
 import random
-import ./design { Design }
+import ./design { Condition, Design }
 import ./trial { Stimulus, Trial }
 
 // Returns the pauses in the order that they're dealt in. It's shuffled so that a condition with
@@ -14,10 +14,19 @@ pub fn pause_ring(design: Design, edit rng: random.Rng) -> List<Int> {
   ring
 }
 
-// Deals one condition's pauses. It goes on around the ring from where the last participant stopped,
+// Returns how many deals ahead a condition starts on the ring. Conditions of one size get the same
+// pauses, unless they're too short to get them all. Then each goes on from the one before, since
+// the list would otherwise have just those few.
+fn head_start(conditions: [Condition], index: Size, ring_size: Size) -> Int {
+  trials = conditions[index].trials
+  if trials >= ring_size { return 0 }
+  conditions[..index].count(earlier => earlier.trials == trials)
+}
+
+// Deals one condition's pauses. Each turn goes on around the ring from where the last one stopped,
 // so that any that don't divide evenly are spread over the group.
-fn deal_pauses(ring: [Int], trials: Int, participant: Size, edit rng: random.Rng) -> List<Int> {
-  start = participant % ring.size * (trials % ring.size)
+fn deal_pauses(ring: [Int], trials: Int, turn: Int, edit rng: random.Rng) -> List<Int> {
+  start = turn % ring.size * (trials % ring.size)
   var pauses = List.filled_by(trials, i => ring[(start + i) % ring.size])
   rng.shuffle(edit pauses)
   pauses
@@ -36,8 +45,9 @@ pub fn add_timing(
   }
 
   var pauses = List<List<Int>>(), trials = List<Trial>()
-  for condition in design.conditions {
-    pauses.push(deal_pauses(ring, condition.trials, participant, edit rng))
+  for index, condition in design.conditions {
+    turn = participant + head_start(design.conditions, index, ring.size)
+    pauses.push(deal_pauses(ring, condition.trials, turn, edit rng))
   }
 
   for at, Stimulus { condition, picture } in order {
