@@ -256,3 +256,9 @@ test "participants get different orders of conditions, even when a rule has litt
   orders = study.participants.map(one => one.trials.map(trial => trial.condition))
   for at in 1..orders.size { expect orders[at] != orders[at - 1] }
 }
+
+test "a design that's half blank trials, with no two in a row, can have rests" {
+  design = Design { ..design_of([320, 80, 80, 80, 80], u64(each(0..4))), rules: [max_run(0, 1)] }
+  study = build(Design { ..design, rests: each(none, Rests { every: 20, ms: 0 }) }, 1)
+  expect keeps(design.rules[0].spacing, study.participants[0].trials)
+}
