@@ -1,0 +1,41 @@
+// When a design is refused for its rules.
+
+import random
+import /design { Design, Rests }
+import /samples { design_of, gap }
+import /trialorders { build }
+
+fn is_accepted(design: Design) -> Bool {
+  _ = build(design, 1) catch _ { return false }
+  true
+}
+
+type Several = Int where 2 <= it <= 5
+type Block = Int where 1 <= it <= 12
+
+// Draws an order that has a run of each condition, a few times over, and forbids every pair that it
+// doesn't have. So the rules can be kept, but have little slack.
+fn tight_design(conditions: Several, seed: u64) -> Design {
+  var rng = random.new(seed), order = List<Int>()
+  for _ in 0..rng.between(1, 2) {
+    for condition in 0..conditions { order.grow_by(rng.between(1, 40), condition) }
+  }
+
+  var design = design_of(List.filled_by(conditions, c => order.count(one => one == c)), seed)
+  pairs = List.filled_by(order.size - 1, at => (order[at], order[at + 1]))
+  for first in 0..conditions {
+    for second in 0..conditions {
+      if not pairs.has((first, second)) { design.rules.push(gap(first, second, 1)) }
+    }
+  }
+
+  design
+}
+
+test "adding rests never gets a design refused" (conditions: Several, block: Block, seed: u64) {
+  set_time_limit(120s)
+  design = tight_design(conditions, seed)
+  if is_accepted(design) {
+    expect is_accepted(Design { ..design, rests: Rests { every: block, ms: 0 } })
+  }
+}
