@@ -62,6 +62,34 @@ pub fn find_order(
   edit rng: random.Rng,
 ) -> List<Stimulus> {
   scales = [Scale.new(design, targets.own), Scale.new(design, targets.group)]
+  var rng_at_start = copy rng
+  best = try_each_start(design, scales, previous, edit rng)
+  if best.cost(:required) == 0 or design.rests is none { return best.draft.order }
+
+  // Rests don't affect the rules, but they do limit the moves. With the same random numbers, this
+  // finds an order whenever the design would have had one without its rests.
+  start = any_valid_order(design, edit rng_at_start) else return best.draft.order
+  var search = keep_rules(design, scales, start, edit rng)
+  search.stir()
+  search.balance()
+  search.draft.order
+}
+
+// Looks for an order that keeps the required rules, with no thought for anything else.
+fn any_valid_order(design: Design, edit rng: random.Rng) -> List<Stimulus>? {
+  rules = design.rules.filter(rule => rule.strength is :required)
+  bare = Design { ..design, rules, rests: none }
+  scale = Scale.indifferent(bare)
+  search = try_each_start(bare, [scale, scale], [], edit rng)
+  if search.cost(:required) == 0 { search.draft.order } else { none }
+}
+
+fn try_each_start(
+  design: Design,
+  scales: [Scale; 2],
+  previous: [Stimulus],
+  edit rng: random.Rng,
+) -> Search {
   var best = from_shuffle(design, scales, edit rng)
   for _ in 0..restart_trials / design.trial_count() {
     if best.strain() == (0, 0) and best.cost(:own_balance) == 0 { break }
@@ -83,7 +111,7 @@ pub fn find_order(
     }
   }
 
-  best.draft.order
+  best
 }
 
 fn from_shuffle(design: Design, scales: [Scale; 2], edit rng: random.Rng) -> Search {

@@ -32,6 +32,13 @@ pub fn Scale.new(design: Design, targets: [F64]) -> Scale {
   Scale { conditions: design.conditions.size, block_size: design.block_size(), bands }
 }
 
+// Returns a scale on which every order is good enough.
+pub fn Scale.indifferent(design: Design) -> Scale {
+  conditions = design.conditions.size
+  bands = List.filled(conditions * conditions, Band { low: 0, high: design.trial_count() })
+  Scale { conditions, block_size: design.block_size(), bands }
+}
+
 pub fn Scale.count(self, order: [Stimulus]) -> List<Int> {
   var counts = List.filled(@bands.size, 0)
   for at in 1..order.size {
