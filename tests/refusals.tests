@@ -1,7 +1,7 @@
 // When a design is refused for its rules.
 
 import random
-import /design { Design, Rests }
+import /design { Design, Impasse, Rests }
 import /samples { design_of, gap }
 import /trialorders { build }
 
@@ -38,4 +38,11 @@ test "adding rests never gets a design refused" (conditions: Several, block: Blo
   if is_accepted(design) {
     expect is_accepted(Design { ..design, rests: Rests { every: block, ms: 0 } })
   }
+}
+
+test "a refusal names the impossible rule, and not a harmless one before it" {
+  // Half of the trials can't all be three apart.
+  design = Design { ..design_of([40, 10, 50]), rules: [gap(0, 2, 2), gap(2, 2, 3)] }
+  expect is_accepted(Design { ..design, rules: [design.rules[0]] })
+  expect build(design, 1) fails :no_order_found(Impasse { participant: 0, rule: 1 })
 }
