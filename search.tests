@@ -3,6 +3,7 @@ import ./samples { SmallCase, design_of, gap, max_run, picture_gap, preferred }
 import ./shares
 import ./spacing { Strength, find_breaches }
 import ./trial { Trial }
+import ./trialorders { build }
 
 fn breaks(design: Design, order: [Stimulus], strength: Strength) -> Bool {
   trials =
@@ -56,6 +57,21 @@ test "each goal is met whenever some order meets it" (case: TinyCase) {
     expect flawless.has(order)
     expect is_balanced(design, ideals, order)
       == flawless.any(other => is_balanced(design, ideals, other))
+  }
+}
+
+// Whether any order keeps the required rules among the first `count`.
+fn can_keep_first(case: TinyCase, count: Int) -> Bool {
+  var design = case.design()
+  design.rules.truncate(count)
+  not valid_orders(design, [], case.shuffled_order()).is_empty()
+}
+
+test "a refusal names the first rule that can't be kept with those before it" (case: TinyCase) {
+  _ = build(case.design(), 1) catch problem {
+    expect problem is :no_order_found(impasse)
+      and can_keep_first(case, impasse.rule)
+      and not can_keep_first(case, impasse.rule + 1)
   }
 }
 

@@ -2,7 +2,7 @@
 
 import random
 import /design { Design, Impasse, Rests }
-import /samples { design_of, gap }
+import /samples { SmallCase, design_of, gap }
 import /trialorders { build }
 
 fn is_accepted(design: Design) -> Bool {
@@ -45,4 +45,18 @@ test "a refusal names the impossible rule, and not a harmless one before it" {
   design = Design { ..design_of([40, 10, 50]), rules: [gap(0, 2, 2), gap(2, 2, 3)] }
   expect is_accepted(Design { ..design, rules: [design.rules[0]] })
   expect build(design, 1) fails :no_order_found(Impasse { participant: 0, rule: 1 })
+}
+
+test "an impossible rule is the one that's named, wherever it's put" (case: SmallCase) {
+  workable = case.design()
+  condition = workable.conditions.find_max_by(one => one.trials) else return
+  trials = workable.conditions[condition].trials
+  if trials == 1 or not is_accepted(workable) { return }
+
+  widest_gap = (workable.trial_count() - trials) / (trials - 1)
+  for place in 0..=workable.rules.size {
+    var design = copy workable
+    design.rules.insert(place, gap(condition, condition, widest_gap + 1))
+    expect build(design, 1) fails :no_order_found(Impasse { participant: 0, rule: place })
+  }
 }
