@@ -64,7 +64,7 @@ A pair's ideal is in proportion to both conditions' trials. A pair that a rule f
 
 **The group can have an `uneven` pair even if no participant does.** For ordinary designs, which NOTES.md defines, the worst found was 2.03 off with up to 100 participants, and 2.85 with up to 1,000. Those are measured, and not guaranteed. Another seed may help. If a design makes every list round the same way, as a rest after every second trial or a tight `max_run` can, the group drifts further with each participant.
 
-The order comes from a search, which can miss an answer when the rules leave almost no slack. If it can't keep a required rule, you get an error that names the rule, and no lists. If it can't reach balance, you get valid lists with `uneven` pairs, so **read the audit before you run anyone.** A list usually takes milliseconds, and one of 100,000 trials under a second. A long gap with no slack is slow: a `picture_gap` of 400 in 800 trials takes about 25 seconds to refuse.
+The order comes from a search, which can miss an answer when the rules leave almost no slack. If it can't keep the required rules, you get no lists, and an error that names the first one that it can't keep along with those before it. If it can't reach balance, you get valid lists with `uneven` pairs, so **read the audit before you run anyone.** A list usually takes milliseconds, and one of 100,000 trials under a second. A long gap with no slack is slow: a `picture_gap` of 400 in 800 trials takes about 25 seconds to refuse.
 
 ## What's proved
 **Checked on every call.** What's proved of these is that no list is returned without meeting them:

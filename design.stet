@@ -42,7 +42,8 @@ pub fn Design.block_size(self) -> Int { min(@rests?.every else Int.max_value(), 
 
 pub data Shortage { pool: Text, needed: Int, available: Int }
 
-// The search gave up on this participant, and its best order still broke this rule.
+// The search gave up on this participant, and this is the first required rule that it couldn't keep
+// along with those before it.
 pub data Impasse { participant: Size, rule: Size }
 
 pub type Problem =
@@ -76,7 +77,7 @@ Problem is Shown {
       :empty_blocks => "there has to be at least one trial between rests"
       :negative_time => "a rest or a pause has a negative length"
       :bad_rule(rule) => "rules[{rule}] has to name existing conditions, and at least one trial"
-      :no_order_found(Impasse { participant, rule }) => "found no order for participant {participant} that keeps rules[{rule}], which may be impossible"
+      :no_order_found(Impasse { participant, rule }) => "found no order for participant {participant} that keeps rules[{rule}] and any required rules before it, which may be impossible"
     }
   }
 }

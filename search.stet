@@ -75,6 +75,23 @@ pub fn find_order(
   search.draft.order
 }
 
+// For a design that `find_order` has failed, returns the first required rule that the search can't
+// keep along with those before it. The failed order doesn't show that, since it may break a
+// harmless rule to come closer to an impossible one.
+pub fn rule_at_fault(design: Design, edit rng: random.Rng) -> Size {
+  last = design.rules.find_last_where(rule => rule.strength is :required)
+    else panic("only a required rule gets an order refused")
+
+  var so_far = Design { ..design, rules: [] }, order = evenly_spread(design, edit rng)
+  for index, rule in design.rules[..last] {
+    so_far.rules.push(rule)
+    var gauge = Gauge.new(so_far, :required)
+    if gauge.total(order) > 0 { order = any_valid_order(so_far, edit rng) else return index }
+  }
+
+  last
+}
+
 // Looks for an order that keeps the required rules, with no thought for anything else.
 fn any_valid_order(design: Design, edit rng: random.Rng) -> List<Stimulus>? {
   rules = design.rules.filter(rule => rule.strength is :required)

@@ -44,6 +44,8 @@ data Plan { rotation: Rotation, pauses: List<Int>, shares: List<F64> }
 // All that a list can depend on of the earlier participants. Nothing here tells of later ones.
 data History { participants: Size = 0, pair_counts: List<Int>, last_order: List<Stimulus> = [] }
 
+type BreaksRequiredRule {}
+
 pub spec fn has_requested_trials(design: Design, participant: Participant) -> Bool {
   (every trial in participant.trials { trial.condition < design.conditions.size })
     and every index, condition in design.conditions {
@@ -198,7 +200,17 @@ fn next_participant(design: Design, plan: Plan, history: History) -> (Participan
   var rng = random.stream(design.seed, number + 1)
   slots = plan.rotation.deal(number, edit rng)
   found = search.find_order(design, targets_for(plan, history), history.last_order, edit rng)
-  (participant, order) = finish_or_fall_back(design, plan, history, found, slots, edit rng)
+  (participant, order) = finish_or_fall_back(
+    design,
+    plan,
+    history,
+    found,
+    slots,
+    edit rng,
+  ) catch _ {
+    rule = search.rule_at_fault(design, edit rng)
+    fail Problem.no_order_found(Impasse { participant: number, rule })
+  }
 
   pair_counts = List.filled_by(history.pair_counts.size, cell => {
     history.pair_counts[cell] + participant.balance.pairs[cell].count
@@ -253,7 +265,7 @@ fn finish(
 
   stimuli = order.map(stimulus => Stimulus { ..stimulus, picture: slots[stimulus.picture] })
   trials = timing.add_timing(design, stimuli, plan.pauses, number, edit rng)
-  inspect(design, plan, number, trials)
+  inspect(design, plan, trials)
 }
 
 spec fn untimed(order: [Stimulus]) -> [Trial] {
@@ -270,7 +282,7 @@ spec fn has_fallback(design: Design, history: History) -> Bool {
 }
 
 // Checks and audits a finished list, without relying on how it was made.
-fn inspect(design: Design, plan: Plan, number: Size, take trials: List<Trial>) -> Participant {
+fn inspect(design: Design, plan: Plan, take trials: List<Trial>) -> Participant {
   claim if succeeds {
     has_requested_trials(design, result) and keeps_required_rules(design, result)
   }
@@ -294,9 +306,7 @@ fn inspect(design: Design, plan: Plan, number: Size, take trials: List<Trial>) -
 
   breaches = find_breaches(design.rules, trials)
   for breach in breaches {
-    if design.rules[breach.rule].strength is :required {
-      fail Problem.no_order_found(Impasse { participant: number, rule: breach.rule })
-    }
+    if design.rules[breach.rule].strength is :required { fail BreaksRequiredRule {} }
   }
 
   own = balance.audit(balance.count_pairs(trials, size), size, plan.shares, 1)

@@ -242,7 +242,7 @@ test "if the search fails a later participant, they get the last order with thei
     broken,
     slots,
     edit rng,
-  ) fails :no_order_found(Impasse { participant: 0, rule: 0 })
+  ) fails BreaksRequiredRule {}
 
   (second, order) = finish_or_fall_back(design, plan, history, broken, slots, edit rng)
   expect order == history.last_order

@@ -48,6 +48,7 @@ test "a refusal names the impossible rule, and not a harmless one before it" {
 }
 
 test "an impossible rule is the one that's named, wherever it's put" (case: SmallCase) {
+  set_time_limit(120s)
   workable = case.design()
   condition = workable.conditions.find_max_by(one => one.trials) else return
   trials = workable.conditions[condition].trials

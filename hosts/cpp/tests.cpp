@@ -147,7 +147,8 @@ static void each_kind_of_rule_is_required_unless_it_is_preferred() {
   for (auto kind : {Intent::MaxRun, Intent::Gap, Intent::PictureGap}) {
     Intent intent{.kind = kind, .condition = 1, .trials = 2, .later = 1};
     design.rules = {intent.rule()};
-    EXPECT(refusal(design) == "found no order for participant 0 that keeps rules[0], which may be impossible");
+    EXPECT(refusal(design) ==
+           "found no order for participant 0 that keeps rules[0] and any required rules before it, which may be impossible");
 
     design.rules = {preferred(intent.rule())};
     Study study(design, 3);
@@ -193,7 +194,8 @@ static void every_bit_of_the_seed_matters() {
 static void an_impossible_rule_is_refused_or_itemized() {
   Design design = design_of({3});
   design.rules = {picture_gap(0, 5), max_run(0, 2)};
-  EXPECT(refusal(design) == "found no order for participant 0 that keeps rules[1], which may be impossible");
+  EXPECT(refusal(design) ==
+         "found no order for participant 0 that keeps rules[1] and any required rules before it, which may be impossible");
 
   design.rules[1] = preferred(design.rules[1]);
   Study study(design, 1);
