@@ -64,7 +64,11 @@ A pair's ideal is in proportion to both conditions' trials. A pair that a rule f
 
 **The group can have an `uneven` pair even if no participant does.** For ordinary designs, which NOTES.md defines, the worst found was 2.03 off with up to 100 participants, and 2.85 with up to 1,000. Those are measured, and not guaranteed. Another seed may help. If a design makes every list round the same way, as a rest after every second trial or a tight `max_run` can, the group drifts further with each participant.
 
-The order comes from a search, which can miss an answer when the rules leave almost no slack. If it can't keep the required rules, you get no lists, and an error that names the first one that it can't keep along with those before it. If it can't reach balance, you get valid lists with `uneven` pairs, so **read the audit before you run anyone.** A list usually takes milliseconds, and one of 100,000 trials under a second. A long gap with no slack is slow: a `picture_gap` of 400 in 800 trials takes about 25 seconds to refuse.
+**A balanced list can be predictable,** and the audit won't say so, since it only counts pairs. Two equal conditions that each have a `max_run` of 2 can only balance as AABBAABB, with a rare exception. A `max_run` of 3 leaves room for chance.
+
+The order comes from a search, which can miss an answer when the rules leave almost no slack. If it can't keep the required rules, you get no lists, and an error that names the first one that it can't keep along with those before it. If it can't reach balance, you get valid lists with `uneven` pairs, so **read the audit before you run anyone.**
+
+When the rules leave slack, a list takes milliseconds, and one of 100,000 trials up to a couple of seconds. Without slack, the time grows much faster than the list. Two equal conditions that each have a `max_run` of 2 take half a second for 1,000 trials, and 17 seconds for 10,000. A `picture_gap` of 400 in 800 trials takes about 25 seconds to refuse, and rests or further rules make a refusal take two or three times as long.
 
 ## What's proved
 **Checked on every call.** What's proved of these is that no list is returned without meeting them:
@@ -78,11 +82,12 @@ The order comes from a search, which can miss an answer when the rules leave alm
 - Every pair's `count` is the true count, for each participant and for the group. So are each picture's `viewers` and each tally's `trials`. `breaches` has every broken rule and nothing else.
 - Every pair's `fit` is the right one for its `count` and `ideal`, and `imbalances` has just the pairs that aren't `closest`. So a pair that's one or more off is always itemized as `uneven`. The `ideal` is the design's share times the participants, to within a millionth. Working out that share is only tested.
 
-**Where the proofs stop.** They don't cover the C++ header, or show that a call finishes. A call that runs out of memory, or that one of the library's checks for its own bugs stops, throws Error and gives no lists, even if a smaller study worked.
+**Where the proofs stop.** They don't cover the C++ header, or show that a call finishes, or that a workable design is accepted. A call that runs out of memory, or that one of the library's checks for its own bugs stops, throws Error and gives no lists, even if a smaller study worked.
 
 **Only tested:**
 - That the search finds a valid and balanced order: against every possible order for lists of up to 7 trials, and on 200 generated ordinary designs.
-- How far a group drifts. Those 200 stay less than 2 off at every size up to 48 participants, and five fixed designs are followed to 500 or 1,000. Equal conditions with no rules or rests stay less than 1 off, if each one's trials are a multiple of the number of conditions.
+- That adding rests never gets a design refused, and which rule a refusal names.
+- How far a group drifts. Those 200 stay less than 2 off at every size up to 48 participants, and five fixed designs are followed to 500 or 1,000. Two to four equal conditions with no rules or rests stay less than 1 off, if each one's trials are a multiple of the number of conditions. Nine or ten of them can reach 1.
 - The shares, how evenly pictures rotate and their `cycle`, rests, pauses and mean pauses, and which designs are refused as malformed.
 - The C++ header. Its tests hold the lists against the rules, pools and showings that the caller wrote.
 
@@ -95,4 +100,5 @@ The order comes from a search, which can miss an answer when the rules leave alm
 | shares.stet, balance.stet | The ideal counts, and the audit of pairs |
 | pictures.stet, timing.stet | Picture rotation and its check, rests and pauses |
 | tests/drift.tests | When a group is uneven, and why |
+| tests/refusals.tests | When a design is refused for its rules, and which one is named |
 | hosts/cpp/ | The C++ header, the small caller and the C++ tests, which test/hosts.sh runs |
