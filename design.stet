@@ -5,6 +5,12 @@
 
 import ./spacing { Rule }
 
+// Each trial of a repeat shows a picture that the participant saw earlier in its source, which is a
+// position in the design's conditions. A lag is the number of trials between the two showings.
+pub data Repeat { source: Int, min_lag: Int, max_lag: Int? = none }
+
+pub fn Repeat.allows(self, lag: Int) -> Bool { @min_lag <= lag <= (@max_lag else lag) }
+
 pub data Condition {
   name: Text,
   // How many trials of it each participant gets.
@@ -13,6 +19,8 @@ pub data Condition {
   pool: Text,
   // How many times a participant sees each of its pictures. This has to divide `trials`.
   showings: Int = 1,
+  // A repeat has no pictures of its own, so its pool is ignored.
+  repeat: Repeat? = none,
 }
 
 // Returns how many different pictures a participant sees in this condition.
@@ -40,6 +48,11 @@ pub fn Design.trial_count(self) -> Int { @conditions.sum(condition => condition.
 // Returns the number of trials between rests. Only the last block can be shorter.
 pub fn Design.block_size(self) -> Int { min(@rests?.every else Int.max_value(), @trial_count()) }
 
+// Returns how many of a condition's pictures come back in its repeats.
+pub fn Design.repeated_count(self, source: Int) -> Int {
+  @conditions.sum(one => if one.repeat?.source == source { one.trials } else { 0 })
+}
+
 pub data Shortage { pool: Text, needed: Int, available: Int }
 
 // The search gave up on this participant, and this is the first required rule that it couldn't keep
@@ -60,6 +73,11 @@ pub type Problem =
   | negative_time
   | bad_rule(Size)
   | no_order_found(Impasse)
+  | bad_source(Text)
+  | repeat_with_showings(Text)
+  | bad_lags(Text)
+  | too_many_repeats(Text)
+  | picture_gap_with_lags(Size)
 
 Problem is Shown {
   fn text(self) -> Text {
@@ -78,22 +96,50 @@ Problem is Shown {
       :negative_time => "a rest or a pause has a negative length"
       :bad_rule(rule) => "rules[{rule}] has to name existing conditions, and at least one trial"
       :no_order_found(Impasse { participant, rule }) => "found no order for participant {participant} that keeps rules[{rule}] and any required rules before it, which may be impossible"
+      :bad_source(name) => "\"{name}\" has to repeat an existing condition that isn't a repeat"
+      :repeat_with_showings(name) => "the showings of \"{name}\" and of its source must be 1"
+      :bad_lags(name) => "the least lag of \"{name}\" is negative, or above its greatest"
+      :too_many_repeats(name) => "\"{name}\" has fewer trials than its repeats have together"
+      :picture_gap_with_lags(rule) =>
+        "rules[{rule}] is a picture gap on a source or a repeat, where the lags do that job"
     }
   }
 }
 
 // Fails with the first thing that's wrong with the design.
 pub fn Design.check(self) fails Problem {
+  check_repeats(@conditions)
   check_conditions(@conditions)
+  for index, condition in @conditions {
+    if @repeated_count(index) > condition.trials { fail :too_many_repeats(condition.name) }
+  }
+
   check_pictures(@conditions, @pictures)
   for index, rule in @rules {
     if not rule.spacing.is_well_formed(@conditions.size) { fail :bad_rule(index) }
+    if rule.spacing is :picture_gap(gap) {
+      is_repeat = @conditions[gap.condition].repeat is not none
+      if is_repeat or @repeated_count(gap.condition) > 0 { fail :picture_gap_with_lags(index) }
+    }
   }
 
   if @pauses_ms.any(ms => ms < 0) { fail :negative_time }
   if @rests is some(rests) {
     if rests.every < 1 { fail :empty_blocks }
     if rests.ms < 0 { fail :negative_time }
+  }
+}
+
+fn check_repeats(conditions: [Condition]) fails Problem {
+  for condition in conditions {
+    repeat = condition.repeat else continue
+    source = conditions.get(repeat.source) else fail :bad_source(condition.name)
+    if source.repeat is not none { fail :bad_source(condition.name) }
+    if condition.showings != 1 or source.showings != 1 {
+      fail :repeat_with_showings(condition.name)
+    }
+
+    if repeat.min_lag < 0 or not repeat.allows(repeat.min_lag) { fail :bad_lags(condition.name) }
   }
 }
 
@@ -116,6 +162,7 @@ fn check_conditions(conditions: [Condition]) fails Problem {
 fn check_pictures(conditions: [Condition], pictures: [Picture]) fails Problem {
   var needs = Map<Text, Int>()
   for condition in conditions {
+    if condition.repeat is not none { continue }
     needs.get_or_insert(condition.pool, 0) += condition.picture_count()
   }
 

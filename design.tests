@@ -1,4 +1,4 @@
-import ./samples { design_of, gap, max_run, picture_gap, pool_of }
+import ./samples { design_of, gap, max_run, picture_gap, pool_of, preferred, with_repeat }
 
 test "a design needs conditions, each with its own name" {
   expect design_of([]).check() fails :no_conditions
@@ -56,4 +56,48 @@ test "a rule names real conditions and at least one trial" {
     picture_gap(1, -3),
   )
   expect Design { ..design_of([2, 2]), rules: [gap(1, 1, 1), rule] }.check() fails :bad_rule(1)
+}
+
+test "a repeat's source exists, and isn't a repeat" {
+  design = with_repeat(design_of([10]), 0, 5, 0)
+  expect with_repeat(design, each(-1, 1, 2, 3), 2, 0).check() fails :bad_source("c2")
+}
+
+test "a repeat is named if it or its source has other showings than one" {
+  var design = with_repeat(design_of([10]), 0, 4, 0)
+  design.conditions[each(0, 1)].showings = each(2, 3, 0)
+  expect design.check() fails :repeat_with_showings("c1")
+}
+
+test "the least lag is from zero to the greatest" {
+  expect with_repeat(design_of([10]), 0, 4, each(0, 4), each(4, none)).check() succeeds
+  expect with_repeat(design_of([10]), 0, 4, -1, each(4, none)).check() fails :bad_lags("c1")
+  expect with_repeat(design_of([10]), 0, 4, 5, each(4, -1)).check() fails :bad_lags("c1")
+}
+
+test "a source has enough trials for all of its repeats" {
+  design = with_repeat(design_of([10]), 0, 6, 0)
+  expect with_repeat(design, 0, 4, 0).check() succeeds
+  expect with_repeat(design, 0, 5, 0).check() fails :too_many_repeats("c0")
+  expect with_repeat(design, 0, Int.max_value(), 0).check() fails :too_many_trials
+}
+
+test "a source or a repeat can't have a picture gap" {
+  design = with_repeat(design_of([10, 4]), 0, 6, 0)
+  rule = picture_gap(each(0, 2), 3)
+  rules = [picture_gap(1, 3), each(rule, preferred(rule))]
+  expect Design { ..design, rules }.check() fails :picture_gap_with_lags(1)
+}
+
+test "a repeat needs no pictures, and its pool is ignored" {
+  design = with_repeat(design_of([4]), 0, 2, 1)
+  expect design.check() succeeds
+  expect Design { ..design, pictures: pool_of("all", 3) }.check() fails :too_few_pictures(Shortage {
+    pool: "all",
+    needed: 4,
+    available: 3,
+  })
+
+  pictures = design.pictures + pool_of("ignored", 2)
+  expect Design { ..design, pictures }.check() fails :unused_pool("ignored")
 }

@@ -1,7 +1,7 @@
 // Designs that several modules' tests start from.
 
 import random
-import ./design { Condition, Design, Picture, Rests }
+import ./design { Condition, Design, Picture, Repeat, Rests }
 import ./spacing { Gap, MaxRun, PictureGap, Rule }
 import ./trial { Stimulus, Trial }
 
@@ -15,6 +15,19 @@ pub fn design_of(trials: [Int], seed: u64 = 1) -> Design {
     List.filled_by(trials.size, i => { Condition { name: "c{i}", trials: trials[i], pool: "all" } })
 
   Design { conditions, pictures: pool_of("all", trials.sum()), seed }
+}
+
+// Adds a condition that's a repeat. Its pool has no pictures.
+pub fn with_repeat(
+  take design: Design,
+  source: Int,
+  trials: Int,
+  min_lag: Int,
+  max_lag: Int? = none,
+) -> Design {
+  repeat = Repeat { source, min_lag, max_lag }
+  added = Condition { name: "c{design.conditions.size}", trials, pool: "ignored", repeat }
+  Design { ..design, conditions: design.conditions + [added] }
 }
 
 pub fn max_run(condition: Int, trials: Int) -> Rule {

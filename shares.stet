@@ -55,6 +55,9 @@ fn largest_difference(before: [F64], after: [F64]) -> F64 {
 fn is_ruled_out(design: Design, first: Int, second: Int) -> Bool {
   condition = design.conditions[first]
   if first == second and condition.trials == 1 { return true }
+  if design.conditions[second].repeat is some(repeat) {
+    if repeat.max_lag == 0 and first != repeat.source { return true }
+  }
 
   design.rules.any(
     rule => rule.spacing.subject() == second and match rule.spacing {

@@ -1,5 +1,5 @@
 import ./design { Rests }
-import ./samples { design_of, gap, max_run, picture_gap, preferred }
+import ./samples { design_of, gap, max_run, picture_gap, preferred, with_repeat }
 
 // Returns the ideal counts for a number of participants, which is chosen to make them whole.
 fn ideals(design: Design, participants: Int = 1) -> List<F64> {
@@ -77,4 +77,14 @@ test "with some pairs ruled out, each condition still leads and follows in propo
     expect (fair[3 * i] + fair[3 * i + 1] + fair[3 * i + 2] - expected).abs() < 1e-9
     expect (fair[i] + fair[3 + i] + fair[6 + i] - expected).abs() < 1e-9
   }
+}
+
+test "only its source comes before a repeat whose greatest lag is zero" {
+  expect ideals(with_repeat(design_of([50, 40]), 0, 10, 0, 0), 10)
+    == [220.0, 176.0, 99.0, 220.0, 176.0, 0.0, 55.0, 44.0, 0.0]
+}
+
+test "other lags don't change the shares" {
+  design = with_repeat(design_of([50, 40]), 0, 10, each(0, 1), each(1, none))
+  expect ideals(design) == ideals(design_of([50, 40, 10]))
 }
