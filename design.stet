@@ -48,9 +48,19 @@ pub fn Design.trial_count(self) -> Int { @conditions.sum(condition => condition.
 // Returns the number of trials between rests. Only the last block can be shorter.
 pub fn Design.block_size(self) -> Int { min(@rests?.every else Int.max_value(), @trial_count()) }
 
+pub fn Design.repeat_of(self, condition: Int) -> Repeat? { (try @conditions.get(condition)).repeat }
+
+pub fn Design.is_repeat(self, condition: Int) -> Bool { @repeat_of(condition) is not none }
+
 // Returns how many of a condition's pictures come back in its repeats.
 pub fn Design.repeated_count(self, source: Int) -> Int {
   @conditions.sum(one => if one.repeat?.source == source { one.trials } else { 0 })
+}
+
+// A participant's pictures fill slots, which are numbered through the conditions. One that comes
+// back has its slot in the repeat, so a source only has slots for those that are left over.
+pub fn Design.slot_count(self, condition: Int) -> Int {
+  @conditions[condition].picture_count() - @repeated_count(condition)
 }
 
 pub data Shortage { pool: Text, needed: Int, available: Int }
@@ -118,8 +128,8 @@ pub fn Design.check(self) fails Problem {
   for index, rule in @rules {
     if not rule.spacing.is_well_formed(@conditions.size) { fail :bad_rule(index) }
     if rule.spacing is :picture_gap(gap) {
-      is_repeat = @conditions[gap.condition].repeat is not none
-      if is_repeat or @repeated_count(gap.condition) > 0 { fail :picture_gap_with_lags(index) }
+      is_source = @repeated_count(gap.condition) > 0
+      if is_source or @is_repeat(gap.condition) { fail :picture_gap_with_lags(index) }
     }
   }
 

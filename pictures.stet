@@ -1,7 +1,8 @@
 // Rotates pictures among participants.
 //
 // Each pool's pictures are shuffled into a ring, and its conditions take neighboring stretches of
-// it. The ring turns by a fixed step from one participant to the next.
+// it. A repeat's stretch is a part of its source's. The ring turns by a fixed step from one
+// participant to the next.
 
 import random
 import ./design { Design }
@@ -16,14 +17,20 @@ type Ring {
   step: Count,
 }
 
-pub type Rotation { rings: List<Ring>, needs: List<Count> }
+// `needs` has each condition's number of slots.
+pub type Rotation { rings: List<Ring>, needs: List<Size> }
 
 // The design has to have passed its check.
 pub fn Rotation.new(design: Design, edit rng: random.Rng) -> Rotation {
   var pools = Map<Text, Ring>()
   for index, condition in design.conditions {
-    empty = Ring { pictures: [], conditions: [], step: 1 }
-    pools.get_or_insert(condition.pool, empty).conditions.push(index)
+    if condition.repeat is not none { continue }
+
+    edit ring = pools.get_or_insert(condition.pool, Ring { pictures: [], conditions: [], step: 1 })
+    ring.conditions.push(index)
+    for other in 0..design.conditions.size {
+      if design.repeat_of(other)?.source == index { ring.conditions.push(other) }
+    }
   }
 
   for index, picture in design.pictures {
@@ -31,13 +38,14 @@ pub fn Rotation.new(design: Design, edit rng: random.Rng) -> Rotation {
     ring.pictures.push(index)
   }
 
-  needs = design.conditions.map(condition => Count(condition.picture_count()))
+  sizes = design.conditions.map(condition => Count(condition.picture_count()))
   var rings = pools.values()
   for edit ring in rings {
     rng.shuffle(edit ring.pictures)
-    ring.step = step_for(ring.pictures.size, ring.conditions.map(condition => needs[condition]))
+    ring.step = step_for(ring.pictures.size, ring.conditions.map(condition => sizes[condition]))
   }
 
+  needs = List.filled_by(sizes.size, condition => Size(design.slot_count(condition)))
   Rotation { rings, needs }
 }
 
@@ -74,7 +82,8 @@ fn unevenness(places: Int, size: Int, step: Int) -> Int {
   most - least
 }
 
-// Returns each condition's pictures for a participant, as positions in the design's pictures.
+// Returns what fills each condition's slots for a participant, as positions in the design's
+// pictures.
 fn Rotation.pictures_for(self, participant: Size) -> List<List<Size>> {
   var chosen = List.filled(@needs.size, List<Size>())
   for ring in @rings {
@@ -135,17 +144,24 @@ pub fn Rotation.cycles(self) -> List<Int> {
 }
 
 // Whether each picture in a list is in one condition, from that condition's pool, and shown as
-// often as that condition asks.
+// often as that condition asks. It may be in one repeat as well, which the check of lags ties to
+// that condition.
 pub spec fn are_as_requested(design: Design, trials: [Trial]) -> Bool {
   every trial in trials {
     design.conditions.get(trial.condition) is some(condition)
       and design.pictures.get(trial.picture) is some(picture)
-      and picture.pool == condition.pool
-      and trials.count(other => other.picture == trial.picture) == condition.showings
+      and (condition.repeat is not none or picture.pool == condition.pool)
+      and trials.count(other => use_of(design, other) == use_of(design, trial))
+        == condition.showings
       and every other in trials {
-        if other.picture == trial.picture { other.condition == trial.condition }
+        if use_of(design, other) == use_of(design, trial) { other.condition == trial.condition }
       }
   }
+}
+
+// Numbers the two uses that each picture can have, outside a repeat and in one.
+pub fn use_of(design: Design, trial: Trial) -> Int {
+  2 * trial.picture + Int(design.is_repeat(trial.condition))
 }
 
 // Checks a finished list's pictures, without relying on the rotation or the search.
@@ -154,26 +170,27 @@ pub fn pass_check(design: Design, trials: [Trial]) -> Bool {
 
   if trials.any(trial => trial.picture >= design.pictures.size) { return false }
 
-  var showings = List.filled(design.pictures.size, 0)
-  var last_condition = List.filled(design.pictures.size, 0)
+  var showings = List.filled(2 * design.pictures.size, 0)
+  var last_condition = List.filled(2 * design.pictures.size, 0)
   for at, trial in trials {
-    invariant every picture, count in showings {
-      count == trials[..at].count(other => other.picture == picture)
+    invariant every use, count in showings {
+      count == trials[..at].count(other => use_of(design, other) == use)
     }
 
-    invariant every other in trials[..at] { last_condition[other.picture] == other.condition }
-
-    if showings[trial.picture] > 0 and last_condition[trial.picture] != trial.condition {
-      return false
+    invariant every other in trials[..at] {
+      last_condition[use_of(design, other)] == other.condition
     }
 
-    showings[trial.picture] += 1
-    last_condition[trial.picture] = trial.condition
+    use = use_of(design, trial)
+    if showings[use] > 0 and last_condition[use] != trial.condition { return false }
+
+    showings[use] += 1
+    last_condition[use] = trial.condition
   }
 
   trials.all(trial => {
     design.conditions.get(trial.condition) is some(condition)
-      and design.pictures[trial.picture].pool == condition.pool
-      and showings[trial.picture] == condition.showings
+      and (condition.repeat is not none or design.pictures[trial.picture].pool == condition.pool)
+      and showings[use_of(design, trial)] == condition.showings
   })
 }

@@ -1,4 +1,4 @@
-import ./samples { design_of, pool_of }
+import ./samples { design_of, pool_of, with_repeat }
 
 type Need = Int where 1 <= it <= 9
 type Needs = List<Need> where 1 <= it.size <= 4
@@ -87,3 +87,27 @@ test "the check refuses each way of misusing a picture" {
 }
 
 expect has_repeat([3, 0, 3]) and not has_repeat([3, 0, 1])
+
+test "a full cycle puts every picture in a source and in each repeat equally often" (
+  repeats: Needs,
+  left_over: Spare,
+  other: Need,
+  spare: Spare,
+) {
+  var design = design_of([repeats.sum() + left_over, other]), rng = random.new(5)
+  design.pictures = pool_of("all", design.pictures.size + spare)
+  for trials in repeats { design = with_repeat(design, 0, trials, 0) }
+
+  rotation = Rotation.new(design, edit rng)
+  for condition, cycle in rotation.cycles() {
+    expect cycle == rotation.cycles()[0] and design.pictures.size % cycle == 0
+    expect spread(viewers(rotation, condition, cycle)) == 0
+  }
+}
+
+test "the check lets a picture come back once, and no more" {
+  design = with_repeat(with_repeat(design_of([3]), 0, 2, 0), 0, 1, 0)
+  trials =
+    [0, 1, each(0..3)].map(condition => Trial { condition, picture: 0, rest_ms: none, pause_ms: 0 })
+  expect pass_check(design, trials[..2]) and not pass_check(design, trials)
+}
