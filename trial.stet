@@ -4,4 +4,11 @@
 pub data Stimulus { condition: Size, picture: Size }
 
 // The caller holds the rest if there is one, waits for the pause, and then shows the picture.
-pub data Trial { condition: Size, picture: Size, rest_ms: Int?, pause_ms: Int }
+pub data Trial {
+  condition: Size,
+  picture: Size,
+  rest_ms: Int?,
+  pause_ms: Int,
+  // In a repeat, the position in the list where this picture was first shown.
+  first_showing: Size? = none,
+}

@@ -3,6 +3,7 @@
 import random
 import ./balance { Balance }
 import ./design { Design, Impasse, Problem }
+import ./lags { Lags }
 import ./pictures { Rotation }
 import ./search
 import ./shares
@@ -10,8 +11,8 @@ import ./spacing { Breach, find_breaches }
 import ./timing
 import ./trial { Stimulus, Trial }
 
-// What one participant gets of a condition.
-pub data Tally { trials: Int, mean_pause_ms: F64 }
+// What one participant gets of a condition. Only a repeat has lags.
+pub data Tally { trials: Int, mean_pause_ms: F64, lags: Lags? = none }
 
 pub data Participant {
   trials: List<Trial>,
@@ -44,6 +45,7 @@ data Plan { rotation: Rotation, pauses: List<Int>, shares: List<F64> }
 // All that a list can depend on of the earlier participants. Nothing here tells of later ones.
 data History { participants: Size = 0, pair_counts: List<Int>, last_order: List<Stimulus> = [] }
 
+// A repeat's lags count as a required rule here.
 type BreaksRequiredRule {}
 
 pub spec fn has_requested_trials(design: Design, participant: Participant) -> Bool {
@@ -108,6 +110,10 @@ export fn build(design: Design, participant_count: Int) -> Study fails Problem {
 
   claim if succeeds {
     every one in result.participants { pictures.are_as_requested(design, one.trials) }
+  }
+
+  claim if succeeds {
+    every one in result.participants { lags.are_marked(design, one.trials) }
   }
 
   claim if succeeds {
@@ -182,6 +188,7 @@ fn next_participant(design: Design, plan: Plan, history: History) -> (Participan
   }
 
   claim if succeeds { pictures.are_as_requested(design, result.0.trials) }
+  claim if succeeds { lags.are_marked(design, result.0.trials) }
   claim if succeeds { has_true_audit(design, result.0) }
   claim if succeeds { balance.is_judged_truly(result.0.balance, plan.shares, 1) }
   claim if succeeds { result.1.pair_counts.size == history.pair_counts.size }
@@ -261,7 +268,7 @@ fn finish(
 
   // Two trials get the same picture just when they have the same slot, so whether an order is
   // accepted doesn't depend on whose pictures it's given.
-  claim succeeds == spacing.keeps_required(design.rules, untimed(order))
+  claim succeeds == is_valid(design, untimed(order))
 
   stimuli = order.map(stimulus => Stimulus { ..stimulus, picture: slots[stimulus.picture] })
   trials = timing.add_timing(design, stimuli, plan.pauses, number, edit rng)
@@ -277,21 +284,27 @@ spec fn untimed(order: [Stimulus]) -> [Trial] {
   })
 }
 
+spec fn is_valid(design: Design, trials: [Trial]) -> Bool {
+  lags.are_kept(design, trials) and spacing.keeps_required(design.rules, trials)
+}
+
 spec fn has_fallback(design: Design, history: History) -> Bool {
-  history.participants > 0 and spacing.keeps_required(design.rules, untimed(history.last_order))
+  history.participants > 0 and is_valid(design, untimed(history.last_order))
 }
 
 // Checks and audits a finished list, without relying on how it was made.
-fn inspect(design: Design, plan: Plan, take trials: List<Trial>) -> Participant {
+fn inspect(design: Design, plan: Plan, unmarked: [Trial]) -> Participant {
   claim if succeeds {
     has_requested_trials(design, result) and keeps_required_rules(design, result)
   }
 
   claim if succeeds { pictures.are_as_requested(design, result.trials) }
+  claim if succeeds { lags.are_marked(design, result.trials) }
   claim if succeeds { has_true_audit(design, result) }
   claim if succeeds { balance.is_judged_truly(result.balance, plan.shares, 1) }
-  claim succeeds == spacing.keeps_required(design.rules, trials)
+  claim succeeds == is_valid(design, unmarked)
 
+  trials = lags.mark(design, unmarked) else fail BreaksRequiredRule {}
   if trials.any(trial => trial.condition >= design.conditions.size) {
     panic("a trial has no condition")
   }
@@ -320,7 +333,11 @@ fn tally(trials: [Trial], condition: Int) -> Tally {
     if trial.condition == condition { paused_ms += F64(trial.pause_ms) }
   }
 
-  Tally { trials: count, mean_pause_ms: paused_ms / F64(count) }
+  Tally {
+    trials: count,
+    mean_pause_ms: paused_ms / F64(count),
+    lags: lags.audit(trials, condition),
+  }
 }
 
 fn count_picture_use(
