@@ -68,23 +68,24 @@ pub type SmallConditions = List<SmallCondition> where 1 <= it.size <= 3
 pub type SmallRules = List<SmallRule> where it.size <= 3
 pub type SmallBlock = Int where 1 <= it <= 12
 
-// A well-formed design with every feature, for tests to generate. Its rules may be impossible.
+fn SmallRule.rule(self, conditions: Int) -> Rule {
+  (first, second) = (@first % conditions, @second % conditions)
+  rule = match @kind {
+    :run => max_run(first, @trials)
+    :gap => gap(first, second, @trials)
+    :picture => picture_gap(first, @trials)
+  }
+
+  if @is_preferred { preferred(rule) } else { rule }
+}
+
+// A well-formed design without repeats, for tests to generate. Its rules may be impossible.
 pub data SmallCase { conditions: SmallConditions, rules: SmallRules, block: SmallBlock?, seed: u64 }
 
 pub fn SmallCase.design(self) -> Design {
   var design = design_of(@conditions.map(small => small.pictures * small.showings), @seed)
   for index, small in @conditions { design.conditions[index].showings = small.showings }
-  for small in @rules {
-    (first, second) = (small.first % @conditions.size, small.second % @conditions.size)
-    rule = match small.kind {
-      :run => max_run(first, small.trials)
-      :gap => gap(first, second, small.trials)
-      :picture => picture_gap(first, small.trials)
-    }
-
-    design.rules.push(if small.is_preferred { preferred(rule) } else { rule })
-  }
-
+  design.rules = @rules.map(small => small.rule(@conditions.size))
   design.rests = @block.map(size => Rests { every: size, ms: 9000 })
   design.pauses_ms = [500, 750, 1000]
   design
@@ -101,4 +102,55 @@ pub fn SmallCase.shuffled_order(self) -> List<Stimulus> {
 
   rng.shuffle(edit order)
   order
+}
+
+pub type SmallLag = Int where 0 <= it <= 3
+pub data SmallRepeat { is_of_second: Bool, trials: Few, min_lag: SmallLag, slack: SmallLag? }
+pub type SmallRepeats = List<SmallRepeat> where 1 <= it.size <= 2
+pub type LeftOver = Int where 0 <= it <= 2
+
+// A well-formed design with one or two plain conditions, and repeats of them that are listed before
+// or after. Its lags and rules may be impossible.
+pub data RepeatCase {
+  repeats: SmallRepeats,
+  left_over: [LeftOver; 2],
+  is_reversed: Bool,
+  rules: SmallRules,
+  block: SmallBlock?,
+  seed: u64,
+}
+
+pub fn RepeatCase.design(self) -> Design {
+  var trials = @left_over.map(count => Int(count))
+  for small in @repeats { trials[Int(small.is_of_second)] += small.trials }
+  trials.retain(count => count > 0)
+
+  var design = design_of(trials, @seed)
+  size = trials.size + @repeats.size
+  for small in @repeats {
+    source = Int(small.is_of_second) % trials.size
+    max_lag = small.slack.map(slack => Int(small.min_lag) + slack)
+    listed_at = if @is_reversed { size - 1 - source } else { source }
+    design = with_repeat(design, listed_at, small.trials, small.min_lag, max_lag)
+  }
+
+  if @is_reversed { design.conditions.reverse() }
+  design.rules = @rules.filter(small => small.kind is not :picture).map(small => small.rule(size))
+  design.rests = @block.map(length => Rests { every: length, ms: 9000 })
+  design
+}
+
+// Tries every way to give the repeats in an order of conditions their own first showings.
+pub fn can_be_paired(design: Design, order: [Int], taken: [Int] = []) -> Bool {
+  last = order.last() else return true
+  before = order[..order.size - 1]
+  repeat = design.conditions[last].repeat else return can_be_paired(design, before, taken)
+  for first, condition in before {
+    lag = before[first + 1..].size
+    if condition != repeat.source or taken.has(first) or lag < repeat.min_lag { continue }
+    if repeat.max_lag is some(most) and lag > most { continue }
+    if can_be_paired(design, before, taken + [first]) { return true }
+  }
+
+  false
 }

@@ -1,0 +1,53 @@
+import ./lags
+import ./pictures
+import ./samples { RepeatCase, can_be_paired, design_of, with_repeat }
+import ./trial { Trial }
+
+// Its slots are only right for the conditions that are neither sources nor repeats.
+fn shuffled_order(design: Design, edit rng: random.Rng) -> List<Stimulus> {
+  var order = List<Stimulus>(), first_slot = 0
+  for index, condition in design.conditions {
+    for i in 0..condition.trials {
+      order.push(Stimulus { condition: index, picture: first_slot + i })
+    }
+
+    first_slot += design.slot_count(index)
+  }
+
+  rng.shuffle(edit order)
+  order
+}
+
+fn is_sound(pairing: Pairing, design: Design, take order: List<Stimulus>) -> Bool {
+  pairing.assign_slots(design, edit order)
+  trials =
+    order.map(s => Trial { condition: s.condition, picture: s.picture, rest_ms: none, pause_ms: 0 })
+  lags.mark(design, trials) is not none and pictures.pass_check(design, trials)
+}
+
+test "an order is paired up whenever it can be, and then passes the checks" (case: RepeatCase) {
+  design = case.design()
+  var rng = random.new(case.seed)
+  for _ in 0..20 {
+    order = shuffled_order(design, edit rng)
+    var pairing = Pairing.new(design, order)
+    expect pairing.strays.is_empty() == can_be_paired(design, order.map(one => Int(one.condition)))
+    if pairing.strays.is_empty() {
+      pairing.shuffle(order, edit rng)
+      expect is_sound(pairing, design, order)
+    }
+  }
+}
+
+test "a shuffle gives each allowed pairing about equally often" {
+  design = with_repeat(design_of([3]), 0, 2, 0)
+  order = [0, 0, 0, 1, 1].map(condition => Stimulus { condition, picture: 0 })
+  var rng = random.new(1), seen = Map<(Int, Int), Int>()
+  for _ in 0..600 {
+    var pairing = Pairing.new(design, order)
+    pairing.shuffle(order, edit rng)
+    seen.increment((pairing.partners[3] else -1, pairing.partners[4] else -1))
+  }
+
+  expect seen.size == 6 and seen.all((_, count) => 70 <= count <= 130)
+}
