@@ -31,6 +31,12 @@ pub fn Move.source(self, at: Int) -> Int {
   }
 }
 
+// Returns the move that undoes this one.
+pub fn Move.inverse(self) -> Move {
+  [start, first_end, second_start, end] = @joins()
+  Move { start, first_end, second_start, end }
+}
+
 pub fn Move.apply(self, edit order: [Stimulus]) {
   if @first_end == @second_start {
     order[@start..@first_end].reverse()

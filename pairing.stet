@@ -5,6 +5,7 @@
 
 import random
 import ./design { Design, Repeat }
+import ./moves { Move }
 import ./trial { Stimulus }
 
 pub type Pairing {
@@ -14,6 +15,8 @@ pub type Pairing {
   partners: List<Int?>,
   // The trials of repeats that have no partner. The order keeps its lags if there are none.
   pub readonly strays: List<Int> = [],
+  // Each position whose partner was changed, and what that was, so that a move can be taken back.
+  journal: List<(Int, Int?)> = [],
 }
 
 // Keeps the pairs that the order's slots make, where their lags are allowed, and looks for the
@@ -34,14 +37,20 @@ pub fn Pairing.new(design: Design, order: [Stimulus]) -> Pairing {
 
   for at in unpaired {
     if not pairing.find_partner(order, at) { pairing.strays.push(at) }
+    pairing.journal.clear()
   }
 
   pairing
 }
 
+fn Pairing.set(edit self, at: Int, partner: Int?) {
+  @journal.push((at, @partners[at]))
+  @partners[at] = partner
+}
+
 fn Pairing.join(edit self, first: Int, second: Int) {
-  @partners[first] = second
-  @partners[second] = first
+  @set(first, second)
+  @set(second, first)
 }
 
 fn Pairing.fits(self, order: [Stimulus], first: Int, second: Int) -> Bool {
@@ -106,6 +115,58 @@ fn Pairing.hand_on(edit self, seekers: [(Int, Int)], finder: Int, found: Int) {
   }
 }
 
+// How many of the strays that a move leaves in place look for a partner again.
+const retries = 4
+
+// Catches up with moves that have just been made in the order, and that don't overlap. If that
+// would leave more than `max_strays`, it changes nothing and returns false.
+pub fn Pairing.follow(edit self, order: [Stimulus], moves: [Move], max_strays: Int) -> Bool {
+  @journal.clear()
+  var seekers = @carry_pairs(order, moves), strays = List<Int>()
+  for index, stray in @strays {
+    at = destination(moves, stray)
+    if at != stray or index < retries { seekers.push(at) } else { strays.push(at) }
+  }
+
+  for seeker in seekers {
+    if not @find_partner(order, seeker) { strays.push(seeker) }
+    if strays.size > max_strays {
+      while @journal.pop() is some((at, partner)) { @partners[at] = partner }
+      return false
+    }
+  }
+
+  @strays = strays
+  true
+}
+
+// Moves the pairs with their trials, and returns the repeats' trials whose lags that has broken.
+fn Pairing.carry_pairs(edit self, order: [Stimulus], moves: [Move]) -> List<Int> {
+  var pairs = List<(Int, Int)>(), broken = List<Int>()
+  for move in moves {
+    for (start, end) in [(move.start, move.first_end), (move.second_start, move.end)] {
+      for at in start..end {
+        partner = @partners[at] else continue
+        pairs.push((destination(moves, min(at, partner)), destination(moves, max(at, partner))))
+        @set(at, none)
+        @set(partner, none)
+      }
+    }
+  }
+
+  for (first, second) in pairs {
+    if @fits(order, first, second) { @join(first, second) } else { broken.push(second) }
+  }
+
+  broken
+}
+
+fn destination(moves: [Move], from: Int) -> Int {
+  var at = from
+  for move in moves { at = move.inverse().source(at) }
+  at
+}
+
 // How many times each pair is drawn again.
 const redraws = 20
 
@@ -127,10 +188,11 @@ pub fn Pairing.shuffle(edit self, order: [Stimulus], edit rng: random.Rng) {
         if not @fits(order, first, holder) { continue }
         @join(first, holder)
       } else {
-        @partners[first] = none
+        @set(first, none)
       }
 
       @join(drawn, second)
+      @journal.clear()
     }
   }
 }

@@ -1,4 +1,5 @@
 import ./lags
+import ./moves
 import ./pictures
 import ./samples { RepeatCase, can_be_paired, design_of, with_repeat }
 import ./trial { Trial }
@@ -36,6 +37,24 @@ test "an order is paired up whenever it can be, and then passes the checks" (cas
       pairing.shuffle(order, edit rng)
       expect is_sound(pairing, design, order)
     }
+  }
+}
+
+test "the pairs follow a move, or stay as they were" (case: RepeatCase) {
+  design = case.design()
+  var rng = random.new(case.seed), order = shuffled_order(design, edit rng)
+  var pairing = Pairing.new(design, order)
+  for _ in 0..100 {
+    move = moves.propose(order, design.block_size(), rng.below(order.size), edit rng) else continue
+    before = (order, pairing.partners, pairing.strays)
+    move.apply(edit order)
+    if not pairing.follow(order, [move], pairing.strays.size) {
+      move.inverse().apply(edit order)
+      expect (order, pairing.partners, pairing.strays) == before
+    }
+
+    expect pairing.strays.size <= before.2.size
+    if pairing.strays.is_empty() { expect is_sound(pairing, design, order) }
   }
 }
 
