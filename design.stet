@@ -52,6 +52,8 @@ pub fn Design.repeat_of(self, condition: Int) -> Repeat? { (try @conditions.get(
 
 pub fn Design.is_repeat(self, condition: Int) -> Bool { @repeat_of(condition) is not none }
 
+pub fn Design.has_repeats(self) -> Bool { @conditions.any(one => one.repeat is not none) }
+
 // Returns how many of a condition's pictures come back in its repeats.
 pub fn Design.repeated_count(self, source: Int) -> Int {
   @conditions.sum(one => if one.repeat?.source == source { one.trials } else { 0 })
@@ -66,7 +68,7 @@ pub fn Design.slot_count(self, condition: Int) -> Int {
 pub data Shortage { pool: Text, needed: Int, available: Int }
 
 // The search gave up on this participant, and this is the first required rule that it couldn't keep
-// along with those before it.
+// along with the lags and the rules before it.
 pub data Impasse { participant: Size, rule: Size }
 
 pub type Problem =
@@ -88,6 +90,7 @@ pub type Problem =
   | bad_lags(Text)
   | too_many_repeats(Text)
   | picture_gap_with_lags(Size)
+  | no_order_for_lags(Text)
 
 Problem is Shown {
   fn text(self) -> Text {
@@ -112,6 +115,7 @@ Problem is Shown {
       :too_many_repeats(name) => "\"{name}\" has fewer trials than its repeats have together"
       :picture_gap_with_lags(rule) =>
         "rules[{rule}] is a picture gap on a source or a repeat, where the lags do that job"
+      :no_order_for_lags(name) => "found no order that keeps the lags of \"{name}\" and of any repeats before it, which may be impossible"
     }
   }
 }

@@ -1,4 +1,4 @@
-// Searches for an order that keeps the rules and balances what follows what.
+// Searches for an order that keeps the lags and the rules, and balances what follows what.
 //
 // It pursues one goal at a time, and never gives up ground on an earlier one. Its effort is counted
 // in moves and not in time, so that a seed gives the same order on any machine.
@@ -6,11 +6,13 @@
 // Here a stimulus's picture is a slot, numbered through the conditions, which the caller fills.
 
 import random
-import ./design { Design }
-import ./moves
+import ./design { Design, Repeat }
+import ./moves { Move }
+import ./pairing { Pairing }
 import ./skew { Scale }
 import ./strain { Gauge }
 import ./trial { Stimulus }
+import ./weave { weave }
 
 // The count to aim at for each pair, at `first * conditions + second`.
 pub data Targets {
@@ -21,15 +23,17 @@ pub data Targets {
 }
 
 // In order of priority. `tool` says which of the search's gauges, or of its scales, measures it.
+// The lags are measured by the draft's pairing.
 table Goal      | tool: Int {
+  lags          | 0
   required      | 0
   preferred     | 1
   own_balance   | 0
   group_balance | 1
 }
 
-// `costs` has how far the order is from each goal.
-type Draft { order: List<Stimulus>, pair_counts: List<Int>, costs: [Int; 4] }
+// `costs` has how far the order is from each goal. There's a pairing if the design has repeats.
+type Draft { order: List<Stimulus>, pairing: Pairing?, pair_counts: List<Int>, costs: [Int; 5] }
 
 type Search {
   draft: Draft,
@@ -53,8 +57,8 @@ const restart_trials = 200
 // How many sweeps randomize an order that wasn't a shuffle.
 const stirs = 100
 
-// Returns the best order that it finds, which may still break a rule. `previous` is the order of
-// the participant before, if there was one.
+// Returns the best order that it finds, which may still break a lag or a rule. `previous` is the
+// order of the participant before, if there was one.
 pub fn find_order(
   design: Design,
   targets: Targets,
@@ -64,41 +68,58 @@ pub fn find_order(
   scales = [Scale.new(design, targets.own), Scale.new(design, targets.group)]
   var rng_at_start = copy rng
   best = try_each_start(design, scales, previous, edit rng)
-  if best.cost(:required) == 0 or design.rests is none { return best.draft.order }
+  if best.is_valid() or design.rests is none { return best.finish(design) }
 
   // Rests don't affect the rules, but they do limit the moves. With the same random numbers, this
   // finds an order whenever the design would have had one without its rests.
-  start = any_valid_order(design, edit rng_at_start) else return best.draft.order
+  start = any_valid_order(design, edit rng_at_start) else return best.finish(design)
   var search = keep_rules(design, scales, start, edit rng)
   search.stir()
   search.balance()
-  search.draft.order
+  search.finish(design)
 }
 
-// For a design that `find_order` has failed, returns the first required rule that the search can't
-// keep along with those before it. The failed order doesn't show that, since it may break a
-// harmless rule to come closer to an impossible one.
-pub fn rule_at_fault(design: Design, edit rng: random.Rng) -> Size {
-  last = design.rules.find_last_where(rule => rule.strength is :required)
-    else panic("only a required rule gets an order refused")
+pub type Obstacle = repeat(Size) | rule(Size)
 
-  var so_far = Design { ..design, rules: [] }, order = evenly_spread(design, edit rng)
+// For a design that `find_order` has failed, returns the first repeat or required rule that the
+// search can't keep along with those before it. The failed order doesn't show that, since it may
+// break a harmless rule to come closer to an impossible one.
+pub fn find_obstacle(design: Design, edit rng: random.Rng) -> Obstacle {
+  // With no limits on its lags, a repeat fits into any order of the other trials.
+  var so_far = Design { ..design, rules: [] }
+  for edit condition in so_far.conditions {
+    condition.repeat = condition.repeat.map(repeat => Repeat { source: repeat.source, min_lag: 0 })
+  }
+
+  last_rule = design.rules.find_last_where(rule => rule.strength is :required)
+  last_repeat = design.conditions.find_last_where(condition => condition.repeat is not none)
+  var order = weave(so_far, evenly_spread(design, edit rng), edit rng)
+  for index, condition in design.conditions {
+    if condition.repeat is none { continue }
+    if index == last_repeat and last_rule is none { return :repeat(index) }
+    so_far.conditions[index] = condition
+    order = any_valid_order(so_far, edit rng) else return :repeat(index)
+  }
+
+  last = last_rule else panic("only a repeat or a required rule gets an order refused")
   for index, rule in design.rules[..last] {
     so_far.rules.push(rule)
     var gauge = Gauge.new(so_far, :required)
-    if gauge.total(order) > 0 { order = any_valid_order(so_far, edit rng) else return index }
+    if gauge.total(order) > 0 {
+      order = any_valid_order(so_far, edit rng) else return :rule(index)
+    }
   }
 
-  last
+  :rule(last)
 }
 
-// Looks for an order that keeps the required rules, with no thought for anything else.
+// Looks for an order that keeps the lags and required rules, with no thought for anything else.
 fn any_valid_order(design: Design, edit rng: random.Rng) -> List<Stimulus>? {
   rules = design.rules.filter(rule => rule.strength is :required)
   bare = Design { ..design, rules, rests: none }
   scale = Scale.indifferent(bare)
   search = try_each_start(bare, [scale, scale], [], edit rng)
-  if search.cost(:required) == 0 { search.draft.order } else { none }
+  if search.is_valid() { search.finish(design) } else { none }
 }
 
 fn try_each_start(
@@ -109,7 +130,7 @@ fn try_each_start(
 ) -> Search {
   var best = from_shuffle(design, scales, edit rng)
   for _ in 0..restart_trials / design.trial_count() {
-    if best.strain() == (0, 0) and best.cost(:own_balance) == 0 { break }
+    if best.strain() == (0, 0, 0) and best.cost(:own_balance) == 0 { break }
 
     search = from_shuffle(design, scales, edit rng)
     if search.draft.costs < best.draft.costs { best = search }
@@ -117,8 +138,8 @@ fn try_each_start(
 
   // A shuffle is the fairest start, but tight rules can be out of its reach. The last resort means
   // that once one participant has a list, the next can have a stirred version of it.
-  for start in [evenly_spread(design, edit rng), copy previous] {
-    if best.strain() == (0, 0) or start.is_empty() { break }
+  for start in [weave(design, evenly_spread(design, edit rng), edit rng), copy previous] {
+    if best.strain() == (0, 0, 0) or start.is_empty() { break }
 
     var search = keep_rules(design, scales, start, edit rng)
     if search.strain() < best.strain() {
@@ -134,22 +155,24 @@ fn try_each_start(
 fn from_shuffle(design: Design, scales: [Scale; 2], edit rng: random.Rng) -> Search {
   var order = evenly_spread(design, edit rng)
   rng.shuffle(edit order)
-  var search = keep_rules(design, scales, order, edit rng)
+  var search = keep_rules(design, scales, weave(design, order, edit rng), edit rng)
   search.balance()
   search
 }
 
-// Spaces each condition's trials evenly from a random start, and cycles through its pictures.
+// Spaces each condition's trials evenly from a random start, and cycles through its pictures. It
+// leaves the first showings of those that come back to `weave`.
 fn evenly_spread(design: Design, edit rng: random.Rng) -> List<Stimulus> {
   var placed = List<(F64, Stimulus)>(), first_slot = 0
   for index, condition in design.conditions {
     offset = rng.float()
-    for i in 0..condition.trials {
+    trials = condition.trials - design.repeated_count(index)
+    for i in 0..trials {
       stimulus = Stimulus { condition: index, picture: first_slot + i % condition.picture_count() }
-      placed.push(((F64(i) + offset) / F64(condition.trials), stimulus))
+      placed.push(((F64(i) + offset) / F64(trials), stimulus))
     }
 
-    first_slot += condition.picture_count()
+    first_slot += design.slot_count(index)
   }
 
   placed.sorted_by(((time, _)) => time).map(((_, stimulus)) => stimulus)
@@ -163,31 +186,47 @@ fn keep_rules(
 ) -> Search {
   var gauges = [Gauge.new(design, :required), Gauge.new(design, :preferred)]
   pair_counts = scales[0].count(order)
+  pairing = if design.has_repeats() { some(Pairing.new(design, order)) } else { none }
   costs = [
+    Int(pairing?.strays.size else 0),
     gauges[0].total(order),
     gauges[1].total(order),
     scales[0].total(pair_counts),
     scales[1].total(pair_counts),
   ]
   var search = Search {
-    draft: Draft { order, pair_counts, costs },
+    draft: Draft { order, pairing, pair_counts, costs },
     block_size: design.block_size(),
     gauges,
     scales,
     rng: random.new(rng.next()),
   }
 
-  search.pursue(:required)
-  if search.cost(:required) == 0 { search.pursue(:preferred) }
+  search.pursue(:lags)
+  if search.cost(:lags) == 0 { search.pursue(:required) }
+  if search.is_valid() { search.pursue(:preferred) }
   search
 }
 
 fn Search.cost(self, goal: Goal) -> Int { @draft.costs[Int(goal)] }
 
-fn Search.strain(self) -> (Int, Int) { (@cost(:required), @cost(:preferred)) }
+fn Search.strain(self) -> (Int, Int, Int) { (@cost(:lags), @cost(:required), @cost(:preferred)) }
+
+fn Search.is_valid(self) -> Bool { @cost(:lags) == 0 and @cost(:required) == 0 }
+
+// Returns the order, after settling which picture each trial of a repeat shows.
+fn Search.finish(take self, design: Design) -> List<Stimulus> {
+  var draft = take @draft, rng = copy @rng
+  if edit draft.pairing is some(pairing) and pairing.strays.is_empty() {
+    pairing.shuffle(draft.order, edit rng)
+    pairing.assign_slots(design, edit draft.order)
+  }
+
+  draft.order
+}
 
 fn Search.balance(edit self) {
-  if @cost(:required) > 0 { return }
+  if not @is_valid() { return }
   @pursue(:own_balance)
   @pursue(:group_balance)
 }
@@ -214,6 +253,8 @@ fn Search.descend(edit self, goal: Goal) {
     // The spots go stale as the order changes, and finding them costs about as much as one sweep.
     if goal is :own_balance | :group_balance {
       spots = @scales[goal.tool].weak_spots(@draft.order, @draft.pair_counts)
+    } else if goal is :lags and @draft.pairing is some(pairing) {
+      spots = pairing.strays
     }
 
     before = @cost(goal)
@@ -239,17 +280,34 @@ fn Search.try_move(edit self, guarded: Int, spots: [Int] = []) {
   shift = @scales[0].shift(@draft.order, move)
 
   // The cheapest goals to judge come first.
-  var changes = [0; 4]
+  var changes = [0; 5]
   for goal in [Goal.own_balance, :group_balance, :required, :preferred] {
-    changes[Int(goal)] = match goal {
-      :required | :preferred => @gauges[goal.tool].change(@draft.order, move)
-      :own_balance | :group_balance => @scales[goal.tool].change(@draft.pair_counts, shift)
+    changes[Int(goal)] = if goal is :required | :preferred {
+      @gauges[goal.tool].change(@draft.order, move)
+    } else {
+      @scales[goal.tool].change(@draft.pair_counts, shift)
     }
 
     if Int(goal) < guarded and changes[Int(goal)] > 0 { return }
   }
 
   move.apply(edit @draft.order)
+  if not @draft.follow([move], guarded) {
+    move.inverse().apply(edit @draft.order)
+    return
+  }
+
   shift.apply(edit @draft.pair_counts)
   for goal, change in changes { @draft.costs[goal] += change }
+}
+
+// Brings any pairing up to date with these moves, unless the lags are guarded and would be set
+// back.
+fn Draft.follow(edit self, made: [Move], guarded: Int) -> Bool {
+  edit pairing = @pairing else return true
+  max_strays = if Int(Goal.lags) < guarded { pairing.strays.size } else { @order.size }
+  if not pairing.follow(@order, made, max_strays) { return false }
+
+  @costs[Int(Goal.lags)] = pairing.strays.size
+  true
 }

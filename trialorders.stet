@@ -215,8 +215,10 @@ fn next_participant(design: Design, plan: Plan, history: History) -> (Participan
     slots,
     edit rng,
   ) catch _ {
-    rule = search.rule_at_fault(design, edit rng)
-    fail Problem.no_order_found(Impasse { participant: number, rule })
+    fail match search.find_obstacle(design, edit rng) {
+      :repeat(condition) => Problem.no_order_for_lags(design.conditions[condition].name)
+      :rule(rule) => Problem.no_order_found(Impasse { participant: number, rule })
+    }
   }
 
   pair_counts = List.filled_by(history.pair_counts.size, cell => {
