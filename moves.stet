@@ -47,17 +47,35 @@ pub fn Move.apply(self, edit order: [Stimulus]) {
   }
 }
 
-// Draws a move that cuts the order at `anchor`. It's none if the draw didn't fit.
-pub fn propose(order: [Stimulus], block_size: Int, anchor: Int, edit rng: random.Rng) -> Move? {
+// Draws a move that cuts the order at `anchor`, and reaches about `span` trials to either side at
+// most. It's none if the draw didn't fit.
+pub fn propose(
+  order: [Stimulus],
+  block_size: Int,
+  anchor: Int,
+  span: Int,
+  edit rng: random.Rng,
+) -> Move? {
   // The cut is the start of one trial and the end of another, which may be in different blocks.
   at = anchor - rng.below(2)
   if not 0 <= at < order.size { return none }
 
   if rng.below(2) == 0 {
-    within_block(order, block_around(at, order.size, block_size), anchor, edit rng)
+    (low, high) = block_around(at, order.size, block_size)
+    within_block(order, (max(low, anchor - span), min(high, anchor + span)), anchor, edit rng)
   } else {
-    across(order.size, block_size, at, at == anchor, edit rng)
+    (low, high) = (max(anchor - span, 0), min(anchor + span, order.size))
+    other = low + rng.below(high - low)
+    across(order.size, block_size, at, other, at == anchor, edit rng)
   }
+}
+
+// Draws a span for moves that take time in proportion to their length. One that's twice as long is
+// half as likely, so each scale gets the same share of the time.
+pub fn draw_span(size: Int, edit rng: random.Rng) -> Int {
+  var span = 8
+  while span < size and rng.below(2) == 0 { span *= 2 }
+  span
 }
 
 // Returns where the block of the trial at `at` starts and ends.
@@ -107,9 +125,15 @@ fn draw_cut(block: (Int, Int), anchor: Int, edit rng: random.Rng) -> Int {
   }
 }
 
-// Draws two stretches of the same size, one of which starts or ends with the trial at `at`.
-fn across(size: Int, block_size: Int, at: Int, is_start: Bool, edit rng: random.Rng) -> Move? {
-  other = rng.below(size)
+// Draws two stretches of the same size, which start or end with the trials at `at` and `other`.
+fn across(
+  size: Int,
+  block_size: Int,
+  at: Int,
+  other: Int,
+  is_start: Bool,
+  edit rng: random.Rng,
+) -> Move? {
   if other == at { return none }
 
   (left, right) = (min(at, other), max(at, other))

@@ -20,9 +20,10 @@ test "a move does what it says, and only changes pairs at its joins" (
   block: Few,
   seed: u64,
 ) {
+  span = each(size, 1, 3)
   var rng = random.new(seed)
   for anchor in 0..=size {
-    move = propose(numbered(size), block, anchor, edit rng) else continue
+    move = propose(numbered(size), block, anchor, span, edit rng) else continue
     expect move.cuts().has(anchor)
 
     moved = after(move, size)

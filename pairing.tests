@@ -45,7 +45,8 @@ test "the pairs follow a move, or stay as they were" (case: RepeatCase) {
   var rng = random.new(case.seed), order = shuffled_order(design, edit rng)
   var pairing = Pairing.new(design, order)
   for _ in 0..100 {
-    move = moves.propose(order, design.block_size(), rng.below(order.size), edit rng) else continue
+    anchor = rng.below(order.size + 1)
+    move = moves.propose(order, design.block_size(), anchor, order.size, edit rng) else continue
     before = (order, pairing.partners, pairing.strays)
     move.apply(edit order)
     if not pairing.follow(order, [move], pairing.strays.size) {

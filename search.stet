@@ -274,9 +274,11 @@ fn Search.stir(edit self) {
 // Draws a move, and makes it unless it would set back one of the first `guarded` goals.
 // It usually cuts at one of the spots, if there are any.
 fn Search.try_move(edit self, guarded: Int, spots: [Int] = []) {
+  size = @draft.order.size
   spot = if @rng.below(4) > 0 { @rng.choice(spots) } else { none }
-  anchor = spot else @rng.below(@draft.order.size + 1)
-  move = moves.propose(@draft.order, @block_size, anchor, edit @rng) else return
+  anchor = spot else @rng.below(size + 1)
+  span = if @draft.pairing is none { size } else { moves.draw_span(size, edit @rng) }
+  move = moves.propose(@draft.order, @block_size, anchor, span, edit @rng) else return
   shift = @scales[0].shift(@draft.order, move)
 
   // The cheapest goals to judge come first.

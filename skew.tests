@@ -15,7 +15,7 @@ test "a move's shift and change agree with counting again" (case: SmallCase) {
   var order = case.shuffled_order(), rng = random.new(case.seed)
   var counts = scale.count(order)
   for anchor in 0..=order.size {
-    move = moves.propose(order, design.block_size(), anchor, edit rng) else continue
+    move = moves.propose(order, design.block_size(), anchor, order.size, edit rng) else continue
     shift = scale.shift(order, move)
     expected = scale.total(counts) + scale.change(counts, shift)
     move.apply(edit order)

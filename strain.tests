@@ -23,7 +23,7 @@ test "a move's change is the difference between the totals" (case: SmallCase) {
   var rng = random.new(case.seed)
   var gauge = Gauge.new(design, :required)
   for anchor in 0..=order.size {
-    move = moves.propose(order, design.block_size(), anchor, edit rng) else continue
+    move = moves.propose(order, design.block_size(), anchor, order.size, edit rng) else continue
     expected = gauge.total(order) + gauge.change(order, move)
     move.apply(edit order)
     expect gauge.total(order) == expected
