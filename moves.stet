@@ -150,3 +150,20 @@ fn across(
   (start, second_start) = (left - back, right - back)
   Move { start, first_end: start + length, second_start, end: second_start + length }
 }
+
+// Draws two swaps that move both showings of a picture by the same distance. Where lags have no
+// slack, that's about the only way to change the order and keep them.
+pub fn propose_twins(size: Int, at: Int, partner: Int, edit rng: random.Rng) -> [Move; 2]? {
+  // If the partner takes the place that's just been left, only one other trial has to move.
+  other = if rng.below(2) == 0 { at + (at - partner) } else { rng.below(size) }
+  other_partner = other + partner - at
+  if other == at or other == partner { return none }
+  if not (0 <= other < size and 0 <= other_partner < size) { return none }
+
+  [swap_of(at, other), swap_of(partner, other_partner)]
+}
+
+fn swap_of(a: Int, b: Int) -> Move {
+  (start, second_start) = (min(a, b), max(a, b))
+  Move { start, first_end: start + 1, second_start, end: second_start + 1 }
+}

@@ -12,7 +12,7 @@ pub type Pairing {
   // There's one for each condition.
   repeats: List<Repeat?>,
   // For each position in the order, where the other showing of its picture is.
-  partners: List<Int?>,
+  pub readonly partners: List<Int?>,
   // The trials of repeats that have no partner. The order keeps its lags if there are none.
   pub readonly strays: List<Int> = [],
   // Each position whose partner was changed, and what that was, so that a move can be taken back.
@@ -118,8 +118,8 @@ fn Pairing.hand_on(edit self, seekers: [(Int, Int)], finder: Int, found: Int) {
 // How many of the strays that a move leaves in place look for a partner again.
 const retries = 4
 
-// Catches up with moves that have just been made in the order, and that don't overlap. If that
-// would leave more than `max_strays`, it changes nothing and returns false.
+// Catches up with moves that have just been made in the order. If that would leave more than
+// `max_strays`, it changes nothing and returns false.
 pub fn Pairing.follow(edit self, order: [Stimulus], moves: [Move], max_strays: Int) -> Bool {
   @journal.clear()
   var seekers = @carry_pairs(order, moves), strays = List<Int>()

@@ -46,11 +46,18 @@ test "the pairs follow a move, or stay as they were" (case: RepeatCase) {
   var pairing = Pairing.new(design, order)
   for _ in 0..100 {
     anchor = rng.below(order.size + 1)
-    move = moves.propose(order, design.block_size(), anchor, order.size, edit rng) else continue
+    made: List<Move> = if anchor < order.size
+        and pairing.partners[anchor] is some(partner)
+        and rng.below(2) == 0 {
+      moves.propose_twins(order.size, anchor, partner, edit rng) else continue
+    } else {
+      [moves.propose(order, design.block_size(), anchor, order.size, edit rng) else continue]
+    }
+
     before = (order, pairing.partners, pairing.strays)
-    move.apply(edit order)
-    if not pairing.follow(order, [move], pairing.strays.size) {
-      move.inverse().apply(edit order)
+    for move in made { move.apply(edit order) }
+    if not pairing.follow(order, made, pairing.strays.size) {
+      for move in reverse made { move.inverse().apply(edit order) }
       expect (order, pairing.partners, pairing.strays) == before
     }
 

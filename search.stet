@@ -9,7 +9,7 @@ import random
 import ./design { Design, Repeat }
 import ./moves { Move }
 import ./pairing { Pairing }
-import ./skew { Scale }
+import ./skew { Scale, Shift }
 import ./strain { Gauge }
 import ./trial { Stimulus }
 import ./weave { weave }
@@ -277,10 +277,49 @@ fn Search.try_move(edit self, guarded: Int, spots: [Int] = []) {
   size = @draft.order.size
   spot = if @rng.below(4) > 0 { @rng.choice(spots) } else { none }
   anchor = spot else @rng.below(size + 1)
+  if @draft.pairing is some(pairing)
+      and anchor < size
+      and pairing.partners[anchor] is some(partner) {
+    if @rng.below(4) == 0 { return @try_twins(guarded, anchor, partner) }
+  }
+
   span = if @draft.pairing is none { size } else { moves.draw_span(size, edit @rng) }
   move = moves.propose(@draft.order, @block_size, anchor, span, edit @rng) else return
   shift = @scales[0].shift(@draft.order, move)
+  changes = @judge(move, shift, guarded) else return
+  move.apply(edit @draft.order)
+  if not @draft.follow([move], guarded) {
+    move.inverse().apply(edit @draft.order)
+    return
+  }
 
+  @draft.record(shift, changes)
+}
+
+// Like `try_move`, for both showings of a picture. The second swap can only be judged once the
+// first has been made, so they're both made, and undone if they do harm.
+fn Search.try_twins(edit self, guarded: Int, at: Int, partner: Int) {
+  twins = moves.propose_twins(@draft.order.size, at, partner, edit @rng) else return
+  before = @draft.costs
+  for move in twins { @force(move) }
+
+  is_harmful = Goal.all[..guarded].any(goal => @cost(goal) > before[Int(goal)])
+  if is_harmful or not @draft.follow(twins, guarded) {
+    for move in reverse twins { @force(move.inverse()) }
+  }
+}
+
+// Makes a move whatever it costs, and leaves the pairing to the caller.
+fn Search.force(edit self, move: Move) {
+  shift = @scales[0].shift(@draft.order, move)
+  changes = @judge(move, shift, 0) else panic("no goal is guarded")
+  move.apply(edit @draft.order)
+  @draft.record(shift, changes)
+}
+
+// Returns what a move would add to each cost but that of the lags, or none if it would set back one
+// of the first `guarded` goals.
+fn Search.judge(edit self, move: Move, shift: Shift, guarded: Int) -> [Int; 5]? {
   // The cheapest goals to judge come first.
   var changes = [0; 5]
   for goal in [Goal.own_balance, :group_balance, :required, :preferred] {
@@ -290,17 +329,15 @@ fn Search.try_move(edit self, guarded: Int, spots: [Int] = []) {
       @scales[goal.tool].change(@draft.pair_counts, shift)
     }
 
-    if Int(goal) < guarded and changes[Int(goal)] > 0 { return }
+    if Int(goal) < guarded and changes[Int(goal)] > 0 { return none }
   }
 
-  move.apply(edit @draft.order)
-  if not @draft.follow([move], guarded) {
-    move.inverse().apply(edit @draft.order)
-    return
-  }
+  changes
+}
 
-  shift.apply(edit @draft.pair_counts)
-  for goal, change in changes { @draft.costs[goal] += change }
+fn Draft.record(edit self, shift: Shift, changes: [Int; 5]) {
+  shift.apply(edit @pair_counts)
+  for goal, change in changes { @costs[goal] += change }
 }
 
 // Brings any pairing up to date with these moves, unless the lags are guarded and would be set

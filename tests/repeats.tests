@@ -52,6 +52,11 @@ test "each picture comes back equally often" {
     == [4, 2].map(count => PictureUse { viewers: List.filled(6, count), cycle: 3 })
 }
 
+test "a list is balanced when all of a source's pictures come back at one lag" {
+  design = with_repeat(design_of([30, 30], each(1, 2, 3)), 0, 30, 5, 5)
+  expect build(design, 1).balance.pairs.all(pair => pair.fit is not :uneven)
+}
+
 test "a gap can put a study phase before a test phase" {
   design = Design { ..with_repeat(design_of([12]), 0, 12, 0), rules: [gap(1, 0, 24)] }
   trials = build(design, 1).participants[0].trials
