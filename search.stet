@@ -93,7 +93,7 @@ pub fn find_obstacle(design: Design, edit rng: random.Rng) -> Obstacle {
 
   last_rule = design.rules.find_last_where(rule => rule.strength is :required)
   last_repeat = design.conditions.find_last_where(condition => condition.repeat is not none)
-  var order = weave(so_far, evenly_spread(design, edit rng), edit rng)
+  var order = weave(so_far, evenly_spread(design, edit rng), :blocks, edit rng)
   for index, condition in design.conditions {
     if condition.repeat is none { continue }
     if index == last_repeat and last_rule is none { return :repeat(index) }
@@ -138,7 +138,7 @@ fn try_each_start(
 
   // A shuffle is the fairest start, but tight rules can be out of its reach. The last resort means
   // that once one participant has a list, the next can have a stirred version of it.
-  for start in [weave(design, evenly_spread(design, edit rng), edit rng), copy previous] {
+  for start in [weave(design, evenly_spread(design, edit rng), :blocks, edit rng), copy previous] {
     if best.strain() == (0, 0, 0) or start.is_empty() { break }
 
     var search = keep_rules(design, scales, start, edit rng)
@@ -155,7 +155,7 @@ fn try_each_start(
 fn from_shuffle(design: Design, scales: [Scale; 2], edit rng: random.Rng) -> Search {
   var order = evenly_spread(design, edit rng)
   rng.shuffle(edit order)
-  var search = keep_rules(design, scales, weave(design, order, edit rng), edit rng)
+  var search = keep_rules(design, scales, weave(design, order, :drawn, edit rng), edit rng)
   search.balance()
   search
 }

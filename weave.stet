@@ -4,19 +4,28 @@ import random
 import ./design { Design, Repeat }
 import ./trial { Stimulus }
 
+// With `blocks`, a repeat's pictures come back a block at a time. That can be the only way to fill
+// a list that has narrow lags and no other trials.
+pub type Pattern = drawn | blocks
+
 // `items` has all of a list's trials but the first showings of pictures that come back. This adds
 // those, and keeps the items in roughly the same order.
-pub fn weave(design: Design, take items: List<Stimulus>, edit rng: random.Rng) -> List<Stimulus> {
+pub fn weave(
+  design: Design,
+  take items: List<Stimulus>,
+  pattern: Pattern,
+  edit rng: random.Rng,
+) -> List<Stimulus> {
   if not design.has_repeats() { return items }
 
   // A picture with a long lag has to be shown early enough to come back before the end.
   size = design.trial_count()
   var timed = List<(F64, Stimulus, Int)>()
   for index, item in items {
-    lag = if design.repeat_of(item.condition) is some(repeat) {
-      draw_lag(repeat, size, edit rng)
-    } else {
-      0
+    lag = match design.repeat_of(item.condition) {
+      none => 0
+      some(repeat) if pattern is :drawn => draw_lag(repeat, size, edit rng)
+      some(repeat) => block_lag(repeat, items.size, index)
     }
 
     timed.push((F64(index) * F64(size - lag), item, lag))
@@ -35,6 +44,14 @@ pub fn weave(design: Design, take items: List<Stimulus>, edit rng: random.Rng) -
   }
 
   order.map(stimulus => stimulus else panic("there's a trial for each place"))
+}
+
+// Returns the lag of the item at `index`, if the items are split evenly into as many blocks as the
+// least lag allows.
+fn block_lag(repeat: Repeat, items: Int, index: Int) -> Int {
+  blocks = items / (min(repeat.min_lag, items - 1) + 1)
+  (length, longer_blocks) = (items / blocks, items % blocks)
+  if index < longer_blocks * (length + 1) { length } else { length - 1 }
 }
 
 // Very long lags would crowd the sources into the start of the list, and the repeats into its end.

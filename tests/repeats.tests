@@ -57,6 +57,11 @@ test "a list is balanced when all of a source's pictures come back at one lag" {
   expect build(design, 1).balance.pairs.all(pair => pair.fit is not :uneven)
 }
 
+test "lags that only fit a block at a time are kept" {
+  set_time_limit(120s)
+  expect build(with_repeat(design_of([64]), 0, 64, 15, 16), 1) succeeds
+}
+
 test "a gap can put a study phase before a test phase" {
   design = Design { ..with_repeat(design_of([12]), 0, 12, 0), rules: [gap(1, 0, 24)] }
   trials = build(design, 1).participants[0].trials
