@@ -39,8 +39,8 @@ int main() {
 Conditions, pictures, rules, trials and participants are all numbered from 0. To add participants, ask for more with the same design. **Keep the whole design and this version of the library** for the length of a study, since a change to either can change every list.
 
 ## The design
-- **Conditions** each have a number of `trials`, a `pool` of pictures, and the number of `showings` of each picture, which is 1 unless you want repeats.
-- **Pictures** rotate among the conditions that share their pool. Nobody sees one in two conditions. A pool may have spares, which rotate in too.
+- **Conditions** each have a number of `trials`, a `pool` of pictures, and the number of `showings` of each picture, which is 1 by default. All of those showings count as one condition. To balance second showings against first ones, make a condition a `repeat` of another.
+- **Pictures** rotate among the conditions that share their pool. Nobody sees one in two conditions, apart from a source and its repeat. A pool may have spares, which rotate in too.
 - **Rests** come after each block of `every` trials, apart from the last.
 - **Pauses** come before each trial. Each condition gets every entry of `pauses_ms` equally often, to within one. Conditions of the same size get the same pauses, unless they have fewer trials than there are entries. Then they share the entries evenly between them.
 - **Rules** are required unless you wrap them in `preferred`:
@@ -51,14 +51,55 @@ Conditions, pictures, rules, trials and participants are all numbered from 0. To
 | `gap(a, b, n)` | At least n trials come between a trial of a and any later one of b, which may be the same condition. |
 | `picture_gap(c, n)` | At least n trials come between two showings of one of c's pictures. |
 
+## A recognition study
+A **repeat** is a condition whose trials show pictures that the participant saw earlier in its **source**. A **lag** is the number of trials between the two showings, so 0 is back to back. Here 40 of 120 pictures come back soon, 40 come back late, and 40 are shown once:
+
+```cpp
+#include <iostream>
+#include "trialorders.hpp"
+
+int main() {
+  using namespace trialorders;
+  enum { New, Soon, Late };
+  Design design{
+      .conditions = {{.name = "new", .trials = 120},
+                     {.name = "soon", .trials = 40, .repeat = {{.source = New, .min_lag = 2, .max_lag = 8}}},
+                     {.name = "late", .trials = 40, .repeat = {{.source = New, .min_lag = 20, .max_lag = 40}}}},
+      .rules = {max_run(Soon, 3), max_run(Late, 3)},
+      .seed = 7,
+  };
+  for (int i = 0; i < 120; i++) design.pictures.push_back({.name = std::to_string(i) + ".png"});
+
+  Study study(design, 24);
+  const auto &participant = study.participants()[0];
+  for (const auto &trial : items(participant.trials)) {
+    std::cout << design.conditions[trial.condition].name << " " << design.pictures[trial.picture].name;
+    if (trial.first_showing.is_some) std::cout << ", first shown in trial " << trial.first_showing.value;
+    std::cout << "\n";
+  }
+  const auto &lags = items(participant.tallies)[Late].lags.value;
+  std::cout << "late lags: " << lags.least << " to " << lags.greatest << ", mean " << lags.mean << "\n";
+}
+```
+- **Lags** are always required, include both limits, and reach across rests. Leave out `max_lag` to have no greatest. They're drawn at random from those that the order of conditions allows, and needn't occur equally often.
+- A source may have several repeats, listed before or after it, and no picture comes back twice. Neither may have `showings` other than 1, or a `picture_gap`.
+- A repeat needs no pictures, and its pool is ignored. Which pictures come back rotates with the rest of the source's pool.
+- A repeat has its own pauses, pairs and ideals, and rules can name it. A `max_lag` of 0 forbids every pair that ends in it, but for the one from its source. Other lags don't change the ideals.
+
+**If every picture comes back and there are no other conditions,** the lags leave less room:
+- A list opens with `min_lag` + 1 new trials and ends with as many old ones, so a shorter `max_run` is refused.
+- Every list has one more "new then old" than "old then new", so the group gets `uneven` as it grows. With 100 of each and 24 participants, "old then new" has 1,176 for an ideal of 1,194.
+- Lags of 0 to 1 can only balance as new, new, old, old, where every lag is 1. Wider limits avoid that.
+
 ## The audit
 | Field | What it has |
 |-|-|
 | `balance.pairs` | For each ordered pair of conditions, its `count`, its `ideal` and its `fit`. Each participant has a balance, and so does the study. |
 | `balance.imbalances` | Each pair whose count isn't the whole number closest to its ideal. It's `rounded` if it's off by less than one, and otherwise `uneven`. |
 | a participant's `breaches` | Each trial that breaks a preferred rule, and which rule. |
-| a participant's `tallies` | Each condition's trials and mean pause. |
-| the study's `picture_use` | For each condition, how many participants see each picture in it, and how many make a full rotation. |
+| a participant's `tallies` | Each condition's trials and mean pause, and a repeat's least, greatest and mean `lags`. |
+| a trial's `first_showing` | In a repeat, the position of the trial that first showed its picture. |
+| the study's `picture_use` | For each condition, how many participants see each picture in it, and how many make a full rotation. A picture that comes back counts in both conditions. |
 
 A pair's ideal is in proportion to both conditions' trials. A pair that a rule forbids has an ideal of 0, and the others share its part. Each participant makes up for the rounding of the earlier ones, as far as their own balance allows.
 

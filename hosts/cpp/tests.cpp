@@ -305,7 +305,7 @@ static Design ordinary_design(uint64_t seed) {
   return design;
 }
 
-// Rule 6 asks for a limit of 1, which a group doesn't always meet. These hold it to what it does meet.
+// Rule 6 holds a group to the limits that README.md gives.
 static void ordinary_groups_stay_near_their_fair_share() {
   std::vector<std::jthread> threads;
   for (uint64_t first = 1; first <= 4; first++) {
@@ -329,6 +329,126 @@ static void ordinary_groups_stay_near_their_fair_share() {
   expect_drift_under(3, without_rests({54, 39, 47}), 500);
 }
 
+// Adds a repeat to a design. Its pool has no pictures.
+static Design with_repeat(Design design, const std::string &name, int64_t trials, Condition::Repeat repeat) {
+  design.conditions.push_back({.name = name, .trials = trials, .pool = "ignored", .repeat = repeat});
+  return design;
+}
+
+// Returns a design with one condition, "new", and no rests.
+static Design new_pictures(int64_t trials) {
+  Design design = design_of({trials});
+  design.conditions[0].name = "new";
+  design.rests = std::nullopt;
+  return design;
+}
+
+// Reads a list by its pictures alone, and expects it to be balanced, to keep the lags that the caller
+// wrote and to report them truly. Returns the lags of each condition.
+static std::vector<std::multiset<int64_t>> expect_true_repeats(const Design &design,
+                                                               const trialorders_Participant &participant) {
+  auto list = items(participant.trials);
+  std::vector<std::multiset<int64_t>> lags(design.conditions.size());
+  std::vector<std::vector<int64_t>> showings(design.pictures.size());
+  for (int64_t at = 0; at < std::ssize(list); at++) {
+    const auto &repeat = design.conditions.at(list[at].condition).repeat;
+    auto &earlier = showings.at(list[at].picture);
+    EXPECT(earlier.size() == (repeat ? 1 : 0) && list[at].first_showing.is_some == repeat.has_value());
+    if (repeat) {
+      int64_t first = earlier[0], lag = at - first - 1;
+      EXPECT(list[at].first_showing.value == first && list[first].condition == repeat->source);
+      EXPECT(repeat->min_lag <= lag && lag <= repeat->max_lag.value_or(at));
+      lags[list[at].condition].insert(lag);
+    }
+    earlier.push_back(at);
+  }
+
+  for (int64_t i = 0; i < std::ssize(lags); i++) {
+    const auto &told = items(participant.tallies)[i].lags;
+    EXPECT(std::ranges::count(list, i, &trialorders_Trial::condition) == design.conditions[i].trials);
+    EXPECT(told.is_some == !lags[i].empty());
+    if (!told.is_some) continue;
+    EXPECT(told.value.least == *lags[i].begin() && told.value.greatest == *lags[i].rbegin());
+    EXPECT(told.value.mean == std::accumulate(lags[i].begin(), lags[i].end(), 0.0) / lags[i].size());
+  }
+  for (const auto &pair : items(participant.balance.pairs)) EXPECT(pair.fit != trialorders_Fit_uneven);
+  return lags;
+}
+
+static void new_and_old_pictures_are_balanced() {
+  Design design = with_repeat(new_pictures(100), "old", 100, {.source = 0, .min_lag = 5, .max_lag = 15});
+  design.rules = {max_run(0, 6), max_run(1, 6)};
+  Study study(design, 24);
+  for (const auto &participant : study.participants()) {
+    auto lags = expect_true_repeats(design, participant)[1];
+    EXPECT(std::set(lags.begin(), lags.end()).size() >= 5);
+    for (int64_t lag : lags) EXPECT(lags.count(lag) <= 33);
+    for (int i : {0, 1}) EXPECT((Intent{Intent::MaxRun, i, 6}.broken_in(participant).empty()));
+    for (const auto &pair : items(participant.balance.pairs)) {
+      EXPECT(pair.ideal == 49.75 && (pair.count == 49 || pair.count == 50));
+    }
+  }
+
+  // Every list starts with a new picture and ends with an old one, so they all round the same way.
+  const auto &old_then_new = items(study.balance().pairs)[2];
+  EXPECT(old_then_new.count == 24 * 49 && old_then_new.fit == trialorders_Fit_uneven);
+}
+
+static void a_source_can_have_two_repeats() {
+  Design design = with_repeat(new_pictures(120), "soon", 40, {.source = 0, .min_lag = 2, .max_lag = 8});
+  design = with_repeat(design, "late", 40, {.source = 0, .min_lag = 20, .max_lag = 40});
+  design.rules = {max_run(1, 3), max_run(2, 3)};
+  design.rests = Rests{.every = 50, .ms = 30000};
+  design.pauses_ms = {1000, 2000};
+  Study pilot(design, 5), study(design, 24);
+  for (int i = 0; i < 5; i++) EXPECT(contents(pilot.participants()[i]) == contents(study.participants()[i]));
+  for (const auto &participant : study.participants()) {
+    expect_true_repeats(design, participant);
+    for (int i : {1, 2}) EXPECT((Intent{Intent::MaxRun, i, 3}.broken_in(participant).empty()));
+    for (const auto &tally : items(participant.tallies)) EXPECT(tally.mean_pause_ms == 1500);
+  }
+}
+
+static void a_repeat_can_directly_follow_its_source() {
+  Design design{.conditions = {{"faces", 50, "faces"}, {"houses", 40, "houses"}}};
+  for (int i = 0; i < 90; i++) design.pictures.push_back({std::to_string(i), i < 50 ? "faces" : "houses"});
+  design = with_repeat(design, "again", 10, {.source = 0, .min_lag = 0, .max_lag = 0});
+  Study study(design, 12);
+  for (const auto &participant : study.participants()) {
+    expect_true_repeats(design, participant);
+    auto pairs = items(participant.balance.pairs);
+    EXPECT(pairs[2].count == 10 && std::abs(pairs[2].ideal - 9.9) < 1e-9);
+    for (int cell : {5, 8}) EXPECT(pairs[cell].count == 0 && pairs[cell].ideal == 0);
+  }
+}
+
+static void long_lists_keep_their_lags() {
+  for (Condition::Repeat repeat : {Condition::Repeat{1, 5, 15}, {.source = 1, .min_lag = 3}}) {
+    Design design = with_repeat(design_of({20000, 40000}), "old", 40000, repeat);
+    expect_true_repeats(design, Study(design, 1).participants()[0]);
+  }
+}
+
+static void a_refusal_names_the_repeat_source_or_rule_at_fault() {
+  Design design = with_repeat(new_pictures(10), "old", 6, {.source = 0});
+  EXPECT(refusal(with_repeat(design, "odd", 5, {.source = 0})) == "\"new\" has fewer trials than its repeats have together");
+  for (int source : {1, 2, 3}) {
+    EXPECT(refusal(with_repeat(design, "odd", 2, {.source = source})) ==
+           "\"odd\" has to repeat an existing condition that isn't a repeat");
+  }
+  for (int min_lag : {-1, 5}) {
+    EXPECT(refusal(with_repeat(design, "odd", 2, {.min_lag = min_lag, .max_lag = 4})) ==
+           "the least lag of \"odd\" is negative, or above its greatest");
+  }
+  EXPECT(refusal(with_repeat(new_pictures(2), "old", 2, {.min_lag = 2, .max_lag = 2})) ==
+         "found no order that keeps the lags of \"old\" and of any repeats before it, which may be impossible");
+
+  design.rules = {preferred(picture_gap(0, 2))};
+  EXPECT(refusal(design) == "rules[0] is a picture gap on a source or a repeat, where the lags do that job");
+  design.conditions[0].showings = 2;
+  EXPECT(refusal(design) == "the showings of \"old\" and of its source must be 1");
+}
+
 int main() {
   each_condition_has_its_trials();
   more_participants_leave_earlier_lists_alone();
@@ -344,4 +464,9 @@ int main() {
   threads_can_build_at_the_same_time();
   large_studies_are_balanced();
   ordinary_groups_stay_near_their_fair_share();
+  new_and_old_pictures_are_balanced();
+  a_source_can_have_two_repeats();
+  a_repeat_can_directly_follow_its_source();
+  long_lists_keep_their_lags();
+  a_refusal_names_the_repeat_source_or_rule_at_fault();
 }

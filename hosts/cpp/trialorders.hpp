@@ -18,10 +18,21 @@ namespace trialorders {
 
 // Names and pools are UTF-8.
 struct Condition {
+  // Each trial of a repeat shows a picture that the participant saw earlier in its source. A lag is
+  // the number of trials between the two showings, and both limits are included.
+  struct Repeat {
+    int64_t source = 0;  // A position in the design's conditions.
+    int64_t min_lag = 0;
+    std::optional<int64_t> max_lag{};
+  };
+
   std::string name;
   int64_t trials = 0;    // For each participant.
   std::string pool{};    // Conditions with the same pool trade its pictures between participants.
   int64_t showings = 1;  // How many times a participant sees each of its pictures.
+
+  // A repeat has no pictures of its own, so its pool is ignored.
+  std::optional<Repeat> repeat{};
 };
 
 struct Picture {
@@ -90,6 +101,7 @@ class Study {
           .trials = condition.trials,
           .pool = lend(condition.pool),
           .showings = condition.showings,
+          .repeat = convert(condition.repeat),
       });
     }
 
@@ -136,6 +148,12 @@ class Study {
 
   // A capacity of 0 tells the library that the memory stays ours.
   static trialorders_Text lend(const std::string &text) { return {text.data(), text.size(), 0}; }
+
+  static trialorders_RepeatOrNone convert(const std::optional<Condition::Repeat> &repeat) {
+    if (!repeat) return {};
+    trialorders_IntOrNone max_lag = {.is_some = repeat->max_lag.has_value(), .value = repeat->max_lag.value_or(0)};
+    return {.is_some = true, .value = {.source = repeat->source, .min_lag = repeat->min_lag, .max_lag = max_lag}};
+  }
 
   static void check(trialorders_TryStatus status) {
     if (status == trialorders_OUT_OF_MEMORY) throw Error("there isn't enough memory for the study");
