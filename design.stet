@@ -122,6 +122,8 @@ Problem is Shown {
 
 // Fails with the first thing that's wrong with the design.
 pub fn Design.check(self) fails Problem {
+  claim if succeeds { has_sound_repeats(@conditions) }
+
   check_repeats(@conditions)
   check_conditions(@conditions)
   for index, condition in @conditions {
@@ -144,7 +146,21 @@ pub fn Design.check(self) fails Problem {
   }
 }
 
+// Whether each repeat has a source that isn't a repeat, and both show their pictures once.
+pub spec fn has_sound_repeats(conditions: [Condition]) -> Bool {
+  every condition in conditions {
+    if condition.repeat is some(repeat) {
+      conditions.get(repeat.source) is some(source)
+        and source.repeat is none
+        and source.showings == 1
+        and condition.showings == 1
+    }
+  }
+}
+
 fn check_repeats(conditions: [Condition]) fails Problem {
+  claim if succeeds { has_sound_repeats(conditions) }
+
   for condition in conditions {
     repeat = condition.repeat else continue
     source = conditions.get(repeat.source) else fail :bad_source(condition.name)

@@ -70,14 +70,53 @@ fn first_showings(trials: [Trial]) -> List<Size> {
   }
 
   var by_picture = Map<Size, Size>(), firsts = List<Size>()
-  for at, trial in trials { firsts.push(by_picture.get_or_insert(trial.picture, at)) }
+  for at, trial in trials {
+    invariant every i in 0..at {
+      by_picture.get(trials[i].picture) is some(first) and first <= i
+    }
+
+    invariant every picture, first in by_picture { first < at and trials[first].picture == picture }
+    invariant firsts.size == at
+      and every i, first in firsts { by_picture.get(trials[i].picture) == first }
+
+    firsts.push(by_picture.get_or_insert(trial.picture, at))
+  }
+
   firsts
+}
+
+// The lags of a condition's trials among the first `end` of a marked list.
+pub spec fn lags_of(trials: [Trial], condition: Int, end: Int) -> [Int] {
+  claim result.size <= max(end, 0)
+
+  if not 1 <= end <= trials.size { return [] }
+
+  (at, before) = (end - 1, lags_of(trials, condition, end - 1))
+  if trials[at].condition == condition and trials[at].first_showing is some(first) {
+    before + [at - first - 1]
+  } else {
+    before
+  }
+}
+
+pub spec fn is_true_audit(told: Lags?, trials: [Trial], condition: Int) -> Bool {
+  lags = lags_of(trials, condition, trials.size)
+  summary = told else return lags.size == 0
+  lags.has(summary.least)
+    and lags.has(summary.greatest)
+    and (every lag in lags { summary.least <= lag <= summary.greatest })
+    and Int.min_value() <= lags.sum() <= Int.max_value()
+    and identical(summary.mean, F64(lags.sum()) / F64(lags.size))
 }
 
 // Sums up a condition's lags in a marked list. It's none if the condition isn't a repeat.
 pub fn audit(trials: [Trial], condition: Int) -> Lags? {
+  claim is_true_audit(result, trials, condition)
+
   var lags = List<Int>()
   for at, trial in trials {
+    invariant lags == lags_of(trials, condition, at)
+
     if trial.condition == condition and trial.first_showing is some(first) {
       lags.push(at - first - 1)
     }

@@ -73,10 +73,47 @@ pub proof fn no_picture_is_misused(design: Design, count: Int, who: Size, a: Tri
   claim if build(design, count) returns study {
     trials = study.participants[who].trials
     if trials.has(a) and trials.has(b) {
-      design.pictures[a.picture].pool == design.conditions[a.condition].pool
-        and trials.count(trial => trial.picture == a.picture)
+      design.pictures[a.picture].pool == design.conditions[origin(design, a)].pool
+        and trials.count(trial => trial.picture == a.picture and trial.condition == a.condition)
           == design.conditions[a.condition].showings
-        and (a.picture != b.picture or a.condition == b.condition)
+        and (a.picture != b.picture
+          or a.condition == b.condition
+          or a.condition == origin(design, b)
+          or b.condition == origin(design, a))
+    }
+  }
+}
+
+// A trial's source if it's in a repeat, and otherwise its own condition.
+spec fn origin(design: Design, trial: Trial) -> Int {
+  if design.conditions.get(trial.condition) is some(one) and one.repeat is some(repeat) {
+    repeat.source
+  } else {
+    trial.condition
+  }
+}
+
+// Picks any trial of a repeat, and any `other` trial. That only has the same picture if it's one of
+// the two showings.
+pub proof fn an_old_picture_was_seen_once_at_an_allowed_lag(
+  design: Design,
+  count: Int,
+  who: Size,
+  at: Size,
+  other: Size,
+) {
+  require who < count
+
+  claim if build(design, count) returns study {
+    trials = study.participants[who].trials
+    if at < trials.size
+        and other < trials.size
+        and design.conditions[trials[at].condition].repeat is some(repeat) {
+      trials[at].first_showing is some(first)
+        and first < at
+        and trials[first].condition == repeat.source
+        and repeat.min_lag <= trials[first + 1..at].size <= (repeat.max_lag else trials.size)
+        and (trials[other].picture == trials[at].picture) == (other == first or other == at)
     }
   }
 }

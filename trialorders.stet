@@ -2,7 +2,7 @@
 
 import random
 import ./balance { Balance }
-import ./design { Design, Impasse, Problem }
+import ./design { Design, Impasse, Problem, has_sound_repeats }
 import ./lags { Lags }
 import ./pictures { Rotation }
 import ./search
@@ -67,9 +67,12 @@ pub spec fn has_true_audit(design: Design, participant: Participant) -> Bool {
     })
     and spacing.are_the_breaches(participant.breaches, design.rules, trials)
     and participant.tallies.size == design.conditions.size
-    and every index, one in participant.tallies {
-      one.trials == trials.count(trial => trial.condition == index)
-    }
+    and every index, one in participant.tallies { is_true_tally(one, trials, index) }
+}
+
+pub spec fn is_true_tally(told: Tally, trials: [Trial], condition: Int) -> Bool {
+  told.trials == trials.count(trial => trial.condition == condition)
+    and lags.is_true_audit(told.lags, trials, condition)
 }
 
 pub spec fn has_true_viewers(
@@ -119,6 +122,9 @@ export fn build(design: Design, participant_count: Int) -> Study fails Problem {
   claim if succeeds {
     every one in result.participants { has_true_audit(design, one) }
   }
+
+  // With this, the checks of pictures and lags mean that an old picture was seen just once before.
+  claim if succeeds { has_sound_repeats(design.conditions) }
 
   // The group's counts are the sums of the participants'.
   claim if succeeds { balance.is_complete(result.balance, design.conditions.size) }
@@ -312,8 +318,13 @@ fn inspect(design: Design, plan: Plan, unmarked: [Trial]) -> Participant {
   }
 
   size = design.conditions.size
-  tallies = List.filled_by(size, condition => tally(trials, condition))
+  var tallies = List<Tally>()
   for index, condition in design.conditions {
+    invariant tallies.size == index and every i, one in tallies {
+      one.trials == design.conditions[i].trials and is_true_tally(one, trials, i)
+    }
+
+    tallies.push(tally(trials, index))
     if tallies[index].trials != condition.trials { panic("a list gained or lost a trial") }
   }
 
