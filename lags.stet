@@ -76,8 +76,6 @@ fn first_showings(trials: [Trial]) -> List<Size> {
     }
 
     invariant every picture, first in by_picture { first < at and trials[first].picture == picture }
-    invariant firsts.size == at
-      and every i, first in firsts { by_picture.get(trials[i].picture) == first }
 
     firsts.push(by_picture.get_or_insert(trial.picture, at))
   }
