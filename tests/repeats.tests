@@ -45,6 +45,17 @@ test "a lag can be far longer than the list" {
   expect build(with_repeat(design, 0, 2, huge, each(huge, none)), 1) fails :no_order_for_lags("c2")
 }
 
+test "a list uses each of a few allowed lags, ends included" {
+  (trials, least, greatest) = each((20, 0, 1), (20, 2, 4), (40, 1, 2), (40, 3, 6))
+  list = build(with_repeat(design_of([40]), 0, trials, least, greatest), 1).participants[0].trials
+  var seen = Set<Int>()
+  for at, trial in list {
+    if trial.first_showing is some(first) { seen.add(at - first - 1) }
+  }
+
+  expect seen.keys().sorted() == List.filled_by(greatest - least + 1, i => least + i)
+}
+
 test "each picture comes back equally often" {
   design = with_repeat(design_of([4]), 0, 2, 1)
   expect build(design, 1) succeeds
