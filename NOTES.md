@@ -1,7 +1,9 @@
 # Notes
 
 ## Open questions
-None. The lab's answers to the earlier ones are under "Settled with the lab".
+The lab's answers to the earlier ones are under "Settled with the lab". A different answer here changes the lists that a seed gives.
+
+- **Should balance give way so that lags can vary?** Here it doesn't, as the lab settled for predictable lists. If every picture comes back at lags of 0 to 1, and there are no other conditions, the only balanced list is new, new, old, old throughout. Every lag in it is 1, which its tally shows, and README.md warns of it.
 
 ## Rules that must always hold
 1. Each participant gets exactly the number of trials that I asked for in every condition.
@@ -12,7 +14,7 @@ None. The lab's answers to the earlier ones are under "Settled with the lab".
 6. A pair of conditions that's one or more off its fair share is always flagged, and an ordinary design's lists have none. Its group drifts no further than README.md says.
 7. Every trial of a repeat shows a picture that the participant has seen exactly once before, in its source, at a lag that I allowed.
 
-An ordinary design has 2 to 6 conditions of 2 to 100 trials each, and rests no oftener than every 10 trials. Its rules, if it has any, leave slack: a `max_run` of 3 or 4 on a condition with at most a third of the trials, or a `gap` of 1 or 2 from itself on one with at most a fifth. The fixed designs that the tests expect to be balanced count too.
+An ordinary design has 2 to 6 conditions of 2 to 100 trials each, no repeats, and rests no oftener than every 10 trials. Its rules, if it has any, leave slack: a `max_run` of 3 or 4 on a condition with at most a third of the trials, or a `gap` of 1 or 2 from itself on one with at most a fifth. The fixed designs that the tests expect to be balanced count too.
 
 ## Other rules that a user would notice
 - A design is refused if it has no conditions, a condition with no trials, a repeated name, showings that don't divide the trials, too few pictures in a pool, a picture in a pool that no condition uses, a rule with an unknown condition or fewer than one trial, an empty block or a negative time.
@@ -24,6 +26,7 @@ An ordinary design has 2 to 6 conditions of 2 to 100 trials each, and rests no o
 - A condition with one trial, or with one picture and a `picture_gap`, has an ideal of 0 for following itself.
 - A preferred rule that forbids a pair makes its ideal 0, as a required one does.
 - If preferred rules can't all be kept, the search minimizes the trials by which they fall short, and not the number of breaches. So a preferred `picture_gap` that's far too long pushes its condition to both ends of the list.
+- Very wide limits, or no greatest lag, don't give every lag the same chance. The search starts from lags within a quarter of the list of the least, since longer ones crowd the old trials into the end.
 - If the rules allow only a few orders, participants may get the same order of conditions.
 
 ### Settled with the lab

@@ -107,30 +107,35 @@ A pair's ideal is in proportion to both conditions' trials. A pair that a rule f
 
 **A balanced list can be predictable,** and the audit won't say so, since it only counts pairs. Two equal conditions that each have a `max_run` of 2 can only balance as AABBAABB, with a rare exception. A `max_run` of 3 leaves room for chance.
 
-The order comes from a search, which can miss an answer when the rules leave almost no slack. If it can't keep the required rules, you get no lists, and an error that names the first one that it can't keep along with those before it. If it can't reach balance, you get valid lists with `uneven` pairs, so **read the audit before you run anyone.**
+The order comes from a search, which can miss an answer when the lags or rules leave almost no slack. If it can't keep the lags and required rules, you get no lists, and an error that names the first repeat or rule that it can't keep along with those before it. The repeats count first, in the order of their conditions. If it can't reach balance, you get valid lists with `uneven` pairs, so **read the audit before you run anyone.**
 
 When the rules leave slack, a list takes milliseconds, and one of 100,000 trials up to a couple of seconds. Without slack, the time grows much faster than the list. Two equal conditions that each have a `max_run` of 2 take half a second for 1,000 trials, and 17 seconds for 10,000. A `picture_gap` of 400 in 800 trials takes about 25 seconds to refuse, and rests or further rules make a refusal take two or three times as long.
+
+With repeats, 100,000 trials at lags of 5 to 15 take under a second. Long lags are slow if every picture comes back and there are no other conditions: 4,000 trials at lags of 200 to 400 take half a minute, and a least lag of 500 in 1,000 trials takes 12 seconds to refuse. Pictures that are shown once, or wider limits, also make balance easier to reach.
 
 ## What's proved
 **Checked on every call.** What's proved of these is that no list is returned without meeting them:
 - Each participant has exactly the requested trials in every condition.
 - No list breaks a required rule.
-- Each picture in a list is in one condition, from that condition's pool, and shown exactly as often as it asks.
+- Each picture in a list is in one condition, from that condition's pool, and shown exactly as often as it asks. A source's picture may also be in one of its repeats, once.
+- Each trial of a repeat shows a picture that the participant has seen exactly once before, in its source, at an allowed lag.
 
 **Proved of the results:**
 - Two studies from the same design and seed have the same lists and audits for the participants that they share.
-- If a design gives a study of at least one participant, it isn't refused for any larger or smaller such study. Were the search ever to fail a later participant, they'd get the previous order of conditions, with their own pictures and pauses.
+- If a design gives a study of at least one participant, it isn't refused for any larger or smaller such study. Were the search ever to fail a later participant, they'd get the previous order of conditions and its lags, with their own pictures and pauses.
 - Every pair's `count` is the true count, for each participant and for the group. So are each picture's `viewers` and each tally's `trials`. `breaches` has every broken rule and nothing else.
+- A repeat's trials give their true `first_showing`, and its tally has the true least, greatest and mean lag. Other trials and tallies give none.
 - Every pair's `fit` is the right one for its `count` and `ideal`, and `imbalances` has just the pairs that aren't `closest`. So a pair that's one or more off is always itemized as `uneven`. The `ideal` is the design's share times the participants, to within a millionth. Working out that share is only tested.
 
 **Where the proofs stop.** They don't cover the C++ header, or show that a call finishes, or that a workable design is accepted. A call that runs out of memory, or that one of the library's checks for its own bugs stops, throws Error and gives no lists, even if a smaller study worked.
 
 **Only tested:**
 - That the search finds a valid and balanced order: against every possible order for lists of up to 7 trials, and on 200 generated ordinary designs.
-- That adding rests never gets a design refused, and which rule a refusal names.
+- That a workable design with repeats is accepted, against every possible order for lists of up to 9 trials. Their balance, and that their lags vary, are tested on fixed designs.
+- That adding rests never gets a design refused, and which repeat or rule a refusal names.
 - How far a group drifts. Those 200 stay less than 2 off at every size up to 48 participants, and five fixed designs are followed to 500 or 1,000. Two to four equal conditions with no rules or rests stay less than 1 off, if each one's trials are a multiple of the number of conditions. Nine or ten of them can reach 1.
-- The shares, how evenly pictures rotate and their `cycle`, rests, pauses and mean pauses, and which designs are refused as malformed.
-- The C++ header. Its tests hold the lists against the rules, pools and showings that the caller wrote.
+- The shares, how evenly pictures rotate and come back and their `cycle`, rests, pauses and mean pauses, and which designs are refused as malformed.
+- The C++ header. Its tests hold the lists against the rules, lags, pools and showings that the caller wrote.
 
 ## Where things are
 | Files | What they do |
@@ -138,8 +143,11 @@ When the rules leave slack, a list takes milliseconds, and one of 100,000 trials
 | trialorders.stet, proved.stet | `build`, and what it promises |
 | design.stet, spacing.stet, trial.stet | The request, the rules and their check, and a list's items |
 | search.stet, moves.stet, strain.stet, skew.stet | The search, its moves, and how it scores rules and balance |
+| pairing.stet, weave.stet | How the search pairs repeats with first showings, and the orders that it starts from |
+| lags.stet | The check and audit of lags |
 | shares.stet, balance.stet | The ideal counts, and the audit of pairs |
 | pictures.stet, timing.stet | Picture rotation and its check, rests and pauses |
 | tests/drift.tests | When a group is uneven, and why |
 | tests/refusals.tests | When a design is refused for its rules, and which one is named |
-| hosts/cpp/ | The C++ header, the small caller and the C++ tests, which test/hosts.sh runs |
+| tests/repeats.tests | Studies with repeats, and their refusals |
+| hosts/cpp/ | The C++ header, the small caller and the C++ tests, which test/hosts.sh runs along with the examples above |
