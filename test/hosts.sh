@@ -30,6 +30,7 @@ compile dist/readme1
 test "$(dist/readme1 | cksum)" = "1357545614 995"
 compile dist/readme2
 test "$(dist/readme2 | grep -c 'first shown')" -eq 80
+test "$(dist/readme2 | cksum)" = "1895164123 4366"
 
 status=0
 dist/memory_study -1 2027 2>dist/refusal || status=$?

@@ -1,5 +1,6 @@
 // Tests the built library as a C++ program sees it.
 #include <algorithm>
+#include <bit>
 #include <cmath>
 #include <cstdlib>
 #include <iostream>
@@ -449,6 +450,56 @@ static void a_refusal_names_the_repeat_source_or_rule_at_fault() {
   EXPECT(refusal(design) == "the showings of \"old\" and of its source must be 1");
 }
 
+// Returns a hash of every list and audit in a study.
+static uint64_t fingerprint(const Study &study) {
+  uint64_t hash = 0;
+  auto add = [&](auto... numbers) {
+    ((hash = std::rotl(hash ^ std::bit_cast<uint64_t>(static_cast<double>(numbers)), 23) * 0x100000001b3), ...);
+  };
+  auto add_balance = [&](const trialorders_Balance &balance) {
+    for (const auto &pairs : {balance.pairs, balance.imbalances}) {
+      for (const auto &pair : items(pairs)) add(pair.first, pair.second, pair.count, pair.ideal, pair.fit);
+    }
+  };
+
+  for (const auto &participant : study.participants()) {
+    for (const auto &trial : items(participant.trials)) {
+      add(trial.condition, trial.picture, trial.pause_ms);
+      if (trial.rest_ms.is_some) add(trial.rest_ms.value);
+      if (trial.first_showing.is_some) add(trial.first_showing.value);
+    }
+    for (const auto &tally : items(participant.tallies)) {
+      add(tally.trials, tally.mean_pause_ms);
+      if (tally.lags.is_some) add(tally.lags.value.least, tally.lags.value.greatest, tally.lags.value.mean);
+    }
+    for (const auto &breach : items(participant.breaches)) add(breach.rule, breach.trial);
+    add_balance(participant.balance);
+  }
+  add_balance(study.balance());
+  for (const auto &use : study.picture_use()) {
+    add(use.cycle);
+    for (int64_t viewers : items(use.viewers)) add(viewers);
+  }
+  return hash;
+}
+
+// These are README.md's examples, as they were before there were openers. If they have to change, tell
+// the lab first.
+static void designs_with_no_opener_keep_their_lists_and_audits() {
+  Design attention = design_of({20, 20});
+  attention.rules = {max_run(0, 4), preferred(max_run(1, 3))};
+  attention.rests->every = 10;
+  attention.pauses_ms = {1000, 1500};
+  attention.seed = 7;
+  EXPECT(fingerprint(Study(attention, 2)) == 16846749267072734407u);
+
+  Design recognition = with_repeat(new_pictures(120), "soon", 40, {.source = 0, .min_lag = 2, .max_lag = 8});
+  recognition = with_repeat(recognition, "late", 40, {.source = 0, .min_lag = 20, .max_lag = 40});
+  recognition.rules = {max_run(1, 3), max_run(2, 3)};
+  recognition.seed = 7;
+  EXPECT(fingerprint(Study(recognition, 24)) == 6042589413890029365u);
+}
+
 int main() {
   each_condition_has_its_trials();
   more_participants_leave_earlier_lists_alone();
@@ -469,4 +520,5 @@ int main() {
   a_repeat_can_directly_follow_its_source();
   long_lists_keep_their_lags();
   a_refusal_names_the_repeat_source_or_rule_at_fault();
+  designs_with_no_opener_keep_their_lists_and_audits();
 }
