@@ -41,12 +41,16 @@ pub data Design {
   // The pauses that can come before a trial. List one twice to have it twice as often.
   pauses_ms: List<Int> = [],
   seed: u64,
+  // The position of a condition that every block has to begin with.
+  opener: Int? = none,
 }
 
 pub fn Design.trial_count(self) -> Int { @conditions.sum(condition => condition.trials) }
 
 // Returns the number of trials between rests. Only the last block can be shorter.
 pub fn Design.block_size(self) -> Int { min(@rests?.every else Int.max_value(), @trial_count()) }
+
+pub fn Design.block_count(self) -> Int { @trial_count().ceil_div(@block_size()) }
 
 pub fn Design.repeat_of(self, condition: Int) -> Repeat? { (try @conditions.get(condition)).repeat }
 
@@ -91,6 +95,10 @@ pub type Problem =
   | too_many_repeats(Text)
   | picture_gap_with_lags(Size)
   | no_order_for_lags(Text)
+  | unknown_opener
+  | opener_is_repeat(Text)
+  | too_few_openers(Text)
+  | opener_cannot_come_back(Text)
 
 Problem is Shown {
   fn text(self) -> Text {
@@ -116,6 +124,11 @@ Problem is Shown {
       :picture_gap_with_lags(rule) =>
         "rules[{rule}] is a picture gap on a source or a repeat, where the lags do that job"
       :no_order_for_lags(name) => "found no order that keeps the lags of \"{name}\" and of any repeats before it, which may be impossible"
+      :unknown_opener => "the opener isn't one of the conditions"
+      :opener_is_repeat(name) => "the opener \"{name}\" is a repeat, so it can't begin a list"
+      :too_few_openers(name) => "the opener \"{name}\" has fewer trials than there are blocks"
+      :opener_cannot_come_back(name) =>
+        "the opener \"{name}\" is alone in the last block, so its pictures can't all come back"
     }
   }
 }
@@ -143,6 +156,19 @@ pub fn Design.check(self) fails Problem {
   if @rests is some(rests) {
     if rests.every < 1 { fail :empty_blocks }
     if rests.ms < 0 { fail :negative_time }
+  }
+
+  if @opener is some(opener) { @check_opener(opener) }
+}
+
+fn Design.check_opener(self, opener: Int) fails Problem {
+  condition = @conditions.get(opener) else fail :unknown_opener
+  if condition.repeat is not none { fail :opener_is_repeat(condition.name) }
+  if condition.trials < @block_count() { fail :too_few_openers(condition.name) }
+
+  ends_the_list = (@trial_count() - 1) % @block_size() == 0
+  if ends_the_list and @repeated_count(opener) == condition.trials {
+    fail :opener_cannot_come_back(condition.name)
   }
 }
 

@@ -1,4 +1,6 @@
-import ./samples { design_of, gap, max_run, picture_gap, pool_of, preferred, with_repeat }
+import ./samples {
+  design_of, gap, max_run, picture_gap, pool_of, preferred, with_opener, with_repeat,
+}
 
 test "a design needs conditions, each with its own name" {
   expect design_of([]).check() fails :no_conditions
@@ -100,4 +102,28 @@ test "a repeat needs no pictures, and its pool is ignored" {
 
   pictures = design.pictures + pool_of("ignored", 2)
   expect Design { ..design, pictures }.check() fails :unused_pool("ignored")
+}
+
+test "the opener is one of the conditions" {
+  expect with_opener(design_of([81, 20]), each(0, 1)).check() succeeds
+  expect with_opener(design_of([81, 20]), each(2, -1)).check() fails :unknown_opener
+}
+
+test "the opener has a trial for each block, even a short last one" {
+  expect with_opener(design_of([36, 4]), 1, 10).check() succeeds
+  expect with_opener(design_of([37, 4]), 1, 10).check() fails :too_few_openers("c1")
+  expect with_opener(design_of([37, 4]), 1, 0).check() fails :empty_blocks
+}
+
+test "the opener can be a source, but not a repeat" {
+  design = with_repeat(design_of([5]), 0, 5, 0)
+  expect with_opener(design, 0, each(none, 2, 4)).check() succeeds
+  expect with_opener(design, 1).check() fails :opener_is_repeat("c1")
+}
+
+test "an opener that ends the list needs a picture that doesn't come back" {
+  expect with_opener(with_repeat(design_of([6]), 0, 4, 0), 0, 3).check() succeeds
+
+  design = with_opener(with_repeat(design_of([5]), 0, 5, 0), 0, 3)
+  expect design.check() fails :opener_cannot_come_back("c0")
 }

@@ -30,6 +30,11 @@ pub fn with_repeat(
   Design { ..design, conditions: design.conditions + [added] }
 }
 
+// Names an opener, and puts a rest after each block.
+pub fn with_opener(take design: Design, opener: Int, block: Int? = none) -> Design {
+  Design { ..design, opener, rests: block.map(size => Rests { every: size, ms: 0 }) }
+}
+
 pub fn max_run(condition: Int, trials: Int) -> Rule {
   Rule { spacing: :max_run(MaxRun { condition, trials }) }
 }
