@@ -15,28 +15,81 @@ pub const tolerance = 1e-6
 // Returns one participant's ideal count for each pair, at `first * conditions + second`. They add
 // up to the pairs in a list, which leaves out those that a rest splits.
 pub fn fair_shares(design: Design) -> List<F64> {
-  size = design.conditions.size
   totals = design.conditions.map(condition => F64(condition.trials))
-  var by_rows = List.filled_by(size * size, cell => {
+  fitted = match design.opener {
+    none => fit(allowed_pairs(design, totals), totals, totals)
+    some(opener) => fit_with_opener(design, opener, totals)
+  }
+
+  var whole = 0.0
+  for share in fitted { whole += share }
+  pairs = F64(design.trial_count() - design.block_count())
+  fitted.map(share => if share > 0.0 { share / whole * pairs } else { 0.0 })
+}
+
+// Returns a table to start fitting from, with a row for each first condition.
+fn allowed_pairs(design: Design, totals: [F64]) -> List<F64> {
+  size = totals.size
+  List.filled_by(size * size, cell => {
     if is_ruled_out(design, cell / size, cell % size) { 0.0 } else { totals[cell % size] }
   })
+}
 
-  var by_columns = copy by_rows
+// The opening trials are set aside in a row of their own, which is added to the opener's at the
+// end.
+fn fit_with_opener(design: Design, opener: Int, totals: [F64]) -> List<F64> {
+  (size, blocks) = (totals.size, design.block_count())
+  pairs = design.trial_count() - blocks
+  if pairs == 0 { return List.filled(size * size, 0.0) }
+
+  var left = copy totals
+  left[opener] -= F64(blocks)
+
+  // A last block of one trial has no pair.
+  opening_pairs = (design.trial_count() - 1).ceil_div(design.block_size())
+  leading = left.map(trials => trials * F64(pairs - opening_pairs) / F64(pairs))
+  allowed = allowed_pairs(design, left)
+  start = allowed + allowed[opener * size..(opener + 1) * size]
+  in_proportion = fit(start, leading + [F64(opening_pairs)], left)
+
+  // That has the conditions end blocks in proportion too, which forbidden pairs may not allow: one
+  // that can't come before the opener can't come before a rest. So it's fitted again, with a column
+  // for the trials before a rest and one for the list's last. That changes nothing if they do allow
+  // it.
+  var with_ends = List<F64>()
+  for first in 0..size {
+    with_ends.extend(in_proportion[first * size..(first + 1) * size])
+    with_ends.extend([
+      if is_ruled_out(design, first, opener) { 0.0 } else { left[first] },
+      left[first],
+    ])
+  }
+
+  with_ends.extend(in_proportion[size * size..] + [0.0, 0.0])
+  ends = [F64(blocks - 1), F64(opening_pairs - (blocks - 1))]
+  fitted = fit(with_ends, left + [F64(opening_pairs)], left + ends)
+  List.filled_by(size * size, cell => {
+    (first, second) = (cell / size, cell % size)
+    opening = if first == opener { fitted[size * (size + 2) + second] } else { 0.0 }
+    fitted[first * (size + 2) + second] + opening
+  })
+}
+
+// Scales a table's rows and columns in turn, until they're in proportion to these totals.
+fn fit(start: [F64], row_totals: [F64], column_totals: [F64]) -> List<F64> {
+  width = column_totals.size
+  var by_rows = copy start, by_columns = copy start
   for _ in 0..max_rounds {
-    by_columns = scaled(by_rows, totals, cell => cell % size)
-    previous = replace(edit by_rows, scaled(by_columns, totals, cell => cell / size))
+    by_columns = scaled(by_rows, column_totals, cell => cell % width)
+    previous = replace(edit by_rows, scaled(by_columns, row_totals, cell => cell / width))
     if largest_difference(previous, by_rows) < 1e-12 { break }
   }
 
   // The two fits differ if the rules force a condition to begin and end the list.
-  fitted = List.filled_by(size * size, cell => by_rows[cell] + by_columns[cell])
-  var whole = 0.0
-  for share in fitted { whole += share }
-  pairs = F64(design.trial_count() - design.trial_count().ceil_div(design.block_size()))
-  fitted.map(share => if share > 0.0 { share / whole * pairs } else { 0.0 })
+  List.filled_by(start.size, cell => by_rows[cell] + by_columns[cell])
 }
 
-// Scales each row, or each column, to add up to its condition's total.
+// Scales each row, or each column, to add up to its total.
 fn scaled(cells: [F64], totals: [F64], line_of: fn(Int) -> Int) -> List<F64> {
   var sums = List.filled(totals.size, 0.0)
   for cell, share in cells { sums[line_of(cell)] += share }

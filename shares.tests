@@ -1,5 +1,5 @@
 import ./design { Rests }
-import ./samples { design_of, gap, max_run, picture_gap, preferred, with_repeat }
+import ./samples { design_of, gap, max_run, picture_gap, preferred, with_opener, with_repeat }
 
 // Returns the ideal counts for a number of participants, which is chosen to make them whole.
 fn ideals(design: Design, participants: Int = 1) -> List<F64> {
@@ -87,4 +87,62 @@ test "only its source comes before a repeat whose greatest lag is zero" {
 test "other lags don't change the shares" {
   design = with_repeat(design_of([50, 40]), 0, 10, each(0, 1), each(1, none))
   expect ideals(design) == ideals(design_of([50, 40, 10]))
+}
+
+test "the opening trials are set aside" {
+  expect ideals(with_opener(design_of([81, 20]), 0), 100) == [6416.0, 1604.0, 1584.0, 396.0]
+  expect ideals(with_opener(design_of([401, 99]), 0, 100), 10) == [3176.0, 794.0, 784.0, 196.0]
+  expect ideals(with_opener(design_of([3, 4]), 0, 3)) == [0.0, 2.0, 0.0, 2.0]
+  expect ideals(with_opener(design_of([3]), 0, 1)) == [0.0]
+  expect ideals(with_opener(design_of([18, 18, 4]), 2, 10))
+    == [8.0, 8.0, 0.0, 8.0, 8.0, 0.0, 2.0, 2.0, 0.0]
+}
+
+test "with an opener and no pair ruled out, the shares follow what each condition has left" (
+  counts: TrialCounts,
+  block: Many?,
+  choice: Size,
+) {
+  (size, total, opener) = (counts.size, counts.sum(), choice % counts.size)
+  var left = counts.map(n => Int(n)), opening_pairs = 0, other_pairs = 0
+  for at in 0..total {
+    match at % (block else total) {
+      0 => left[opener] -= 1
+      1 => opening_pairs += 1
+      else => other_pairs += 1
+    }
+  }
+
+  design = with_opener(design_of(counts.map(n => Int(n))), opener, block)
+  if left[opener] < 0 {
+    expect design.check() fails :too_few_openers(_)
+    return
+  }
+
+  for cell, share in fair_shares(design) {
+    [first, second] = [left[cell / size], left[cell % size]]
+    leading =
+      F64(opening_pairs * Int(cell / size == opener)) + F64(other_pairs * first) / F64(left.sum())
+    expect (share - leading * F64(second) / F64(left.sum())).abs() < 1e-9
+  }
+}
+
+test "with an opener, a pair that's ruled out still gives its share to the others" {
+  design = with_opener(design_of([401, 99]), 0, 100)
+  expect ideals(Design { ..design, rules: [gap(1, 1, 2)] }) == [298.0, 99.0, 98.0, 0.0]
+
+  // Each trial that isn't an opening one still ends a pair.
+  fillers = with_opener(design_of([4, 18, 18]), 0, 10)
+  expect ideals(Design { ..fillers, rules: [gap(0, 1, 1)] })
+    == [0.0, 0.0, 4.0, 0.0, 9.0, 7.0, 0.0, 9.0, 7.0]
+}
+
+test "a condition that can't end a block begins a pair with every trial" {
+  // The last of the 11 blocks is just its opening trial.
+  design = with_opener(design_of([31, 70]), 0, 10)
+  expect ideals(Design { ..design, rules: [max_run(0, 1)] }) == [0.0, 30.0, 20.0, 40.0]
+
+  // Each of the 30 pictures comes straight back, which it couldn't do after a rest.
+  primed = with_opener(with_repeat(design_of([40, 30]), 1, 30, 0, 0), 0, 10)
+  expect (ideals(primed)[5] - 30.0).abs() < 0.001
 }
