@@ -52,6 +52,9 @@ pub fn Design.block_size(self) -> Int { min(@rests?.every else Int.max_value(), 
 
 pub fn Design.block_count(self) -> Int { @trial_count().ceil_div(@block_size()) }
 
+// Whether the last block has just one trial.
+pub fn Design.ends_on_lone_trial(self) -> Bool { (@trial_count() - 1) % @block_size() == 0 }
+
 pub fn Design.repeat_of(self, condition: Int) -> Repeat? { (try @conditions.get(condition)).repeat }
 
 pub fn Design.is_repeat(self, condition: Int) -> Bool { @repeat_of(condition) is not none }
@@ -165,9 +168,7 @@ fn Design.check_opener(self, opener: Int) fails Problem {
   condition = @conditions.get(opener) else fail :unknown_opener
   if condition.repeat is not none { fail :opener_is_repeat(condition.name) }
   if condition.trials < @block_count() { fail :too_few_openers(condition.name) }
-
-  ends_the_list = (@trial_count() - 1) % @block_size() == 0
-  if ends_the_list and @repeated_count(opener) == condition.trials {
+  if @ends_on_lone_trial() and @repeated_count(opener) == condition.trials {
     fail :opener_cannot_come_back(condition.name)
   }
 }

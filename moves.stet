@@ -37,6 +37,13 @@ pub fn Move.inverse(self) -> Move {
   Move { start, first_end, second_start, end }
 }
 
+// Whether an order whose blocks all begin with the opener still does after the move. Only a
+// stretch's first trial can land at the start of a block.
+pub fn Move.keeps_openings(self, order: [Stimulus], opener: Int, block_size: Int) -> Bool {
+  joins = @joins()
+  [joins[0], joins[2]].all(at => at % block_size != 0 or order[@source(at)].condition == opener)
+}
+
 pub fn Move.apply(self, edit order: [Stimulus]) {
   if @first_end == @second_start {
     order[@start..@first_end].reverse()

@@ -36,3 +36,13 @@ test "a move does what it says, and only changes pairs at its joins" (
     }
   }
 }
+
+test "a move keeps the openings just when it says so" (size: Few, block: Few, seed: u64) {
+  var order = numbered(size), rng = random.new(seed)
+  for start in 0..size by block { order[start].condition = 1 }
+  for anchor in 0..=size {
+    move = propose(order, block, anchor, size, edit rng) else continue
+    is_opened = after(move, size).chunks(block).all(moved => order[moved[0]].condition == 1)
+    expect move.keeps_openings(order, 1, block) == is_opened
+  }
+}

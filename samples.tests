@@ -35,6 +35,12 @@ pub fn with_opener(take design: Design, opener: Int, block: Int? = none) -> Desi
   Design { ..design, opener, rests: block.map(size => Rests { every: size, ms: 0 }) }
 }
 
+// Whether any opener leaves this position in a list open to the condition.
+pub fn can_come_at(design: Design, condition: Int, at: Int) -> Bool {
+  begins_block = at == 0 or (design.rests is some(rests) and at % rests.every == 0)
+  not begins_block or design.opener is none or design.opener == condition
+}
+
 pub fn max_run(condition: Int, trials: Int) -> Rule {
   Rule { spacing: :max_run(MaxRun { condition, trials }) }
 }

@@ -3,10 +3,12 @@
 // It pursues one goal at a time, and never gives up ground on an earlier one. Its effort is counted
 // in moves and not in time, so that a seed gives the same order on any machine.
 //
+// An opener isn't one of the goals. Every start has it in place, and no move may take it away.
+//
 // Here a stimulus's picture is a slot, numbered through the conditions, which the caller fills.
 
 import random
-import ./design { Design, Repeat }
+import ./design { Design, Repeat, Rests }
 import ./moves { Move }
 import ./pairing { Pairing }
 import ./skew { Scale, Shift }
@@ -38,6 +40,7 @@ type Draft { order: List<Stimulus>, pairing: Pairing?, pair_counts: List<Int>, c
 type Search {
   draft: Draft,
   block_size: Int,
+  opener: Int?,
   gauges: [Gauge; 2],
   scales: [Scale; 2],
   rng: random.Rng,
@@ -68,7 +71,7 @@ pub fn find_order(
   scales = [Scale.new(design, targets.own), Scale.new(design, targets.group)]
   var rng_at_start = copy rng
   best = try_each_start(design, scales, previous, edit rng)
-  if best.is_valid() or design.rests is none { return best.finish(design) }
+  if best.is_valid() or design.rests == binding_rests(design) { return best.finish(design) }
 
   // Rests don't affect the rules, but they do limit the moves. With the same random numbers, this
   // finds an order whenever the design would have had one without its rests.
@@ -116,10 +119,15 @@ pub fn find_obstacle(design: Design, edit rng: random.Rng) -> Obstacle {
 // Looks for an order that keeps the lags and required rules, with no thought for anything else.
 fn any_valid_order(design: Design, edit rng: random.Rng) -> List<Stimulus>? {
   rules = design.rules.filter(rule => rule.strength is :required)
-  bare = Design { ..design, rules, rests: none }
+  bare = Design { ..design, rules, rests: binding_rests(design) }
   scale = Scale.indifferent(bare)
   search = try_each_start(bare, [scale, scale], [], edit rng)
   if search.is_valid() { search.finish(design) } else { none }
+}
+
+// Rests only bear on which orders are valid if an opener has to follow each.
+fn binding_rests(design: Design) -> Rests? {
+  if design.opener is none { none } else { design.rests }
 }
 
 fn try_each_start(
@@ -160,12 +168,12 @@ fn from_shuffle(design: Design, scales: [Scale; 2], edit rng: random.Rng) -> Sea
   search
 }
 
-// Spaces each condition's trials evenly from a random start, and cycles through its pictures. It
-// leaves the first showings of those that come back to `weave`.
+// Spaces each condition's trials evenly from a random start, or the opener's from the very start,
+// and cycles through its pictures. It leaves the first showings of those that come back to `weave`.
 fn evenly_spread(design: Design, edit rng: random.Rng) -> List<Stimulus> {
   var placed = List<(F64, Stimulus)>(), first_slot = 0
   for index, condition in design.conditions {
-    offset = rng.float()
+    offset = if index == design.opener { 0.0 } else { rng.float() }
     trials = condition.trials - design.repeated_count(index)
     for i in 0..trials {
       stimulus = Stimulus { condition: index, picture: first_slot + i % condition.picture_count() }
@@ -197,6 +205,7 @@ fn keep_rules(
   var search = Search {
     draft: Draft { order, pairing, pair_counts, costs },
     block_size: design.block_size(),
+    opener: design.opener,
     gauges,
     scales,
     rng: random.new(rng.next()),
@@ -285,6 +294,8 @@ fn Search.try_move(edit self, guarded: Int, spots: [Int] = []) {
 
   span = if @draft.pairing is none { size } else { moves.draw_span(size, edit @rng) }
   move = moves.propose(@draft.order, @block_size, anchor, span, edit @rng) else return
+  if not @keeps_openings(move) { return }
+
   shift = @scales[0].shift(@draft.order, move)
   changes = @judge(move, shift, guarded) else return
   move.apply(edit @draft.order)
@@ -301,12 +312,21 @@ fn Search.try_move(edit self, guarded: Int, spots: [Int] = []) {
 fn Search.try_twins(edit self, guarded: Int, at: Int, partner: Int) {
   twins = moves.propose_twins(@draft.order.size, at, partner, edit @rng) else return
   before = @draft.costs
-  for move in twins { @force(move) }
+  var keeps_openings = true
+  for move in twins {
+    keeps_openings = keeps_openings and @keeps_openings(move)
+    @force(move)
+  }
 
   is_harmful = Goal.all[..guarded].any(goal => @cost(goal) > before[Int(goal)])
-  if is_harmful or not @draft.follow(twins, guarded) {
+  if is_harmful or not keeps_openings or not @draft.follow(twins, guarded) {
     for move in reverse twins { @force(move.inverse()) }
   }
+}
+
+fn Search.keeps_openings(self, move: Move) -> Bool {
+  opener = @opener else return true
+  move.keeps_openings(@draft.order, opener, @block_size)
 }
 
 // Makes a move whatever it costs, and leaves the pairing to the caller.

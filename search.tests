@@ -1,5 +1,5 @@
 import ./design { Rests }
-import ./samples { SmallCase, design_of, gap, max_run, picture_gap, preferred }
+import ./samples { SmallCase, can_come_at, design_of, gap, max_run, picture_gap, preferred }
 import ./shares
 import ./spacing { Strength, find_breaches }
 import ./trial { Trial }
@@ -29,14 +29,14 @@ fn is_balanced(design: Design, ideals: [F64], order: [Stimulus]) -> Bool {
   left.all(difference => difference.abs() < 1.0)
 }
 
-// Returns every way to finish an order that keeps the required rules.
+// Returns every way to finish an order that keeps any opener and the required rules.
 fn valid_orders(design: Design, done: [Stimulus], left: [Stimulus]) -> List<List<Stimulus>> {
   if breaks(design, done, :required) { return [] }
   if left.is_empty() { return [copy done] }
 
   var orders = List<List<Stimulus>>()
   for i, next in left {
-    if left[..i].has(next) { continue }
+    if left[..i].has(next) or not can_come_at(design, next.condition, done.size) { continue }
     orders.append(valid_orders(design, done + [next], left[..i] + left[i + 1..]))
   }
 
@@ -47,8 +47,25 @@ type TinyCase = SmallCase where it.conditions.sum(small => small.pictures * smal
 
 test "each goal is met whenever some order meets it" (case: TinyCase) {
   design = case.design()
+  expect_goals_met(design, valid_orders(design, [], case.shuffled_order()))
+}
+
+test "each goal is met whenever some order with the opener meets it" (
+  case: TinyCase,
+  choice: Size,
+) {
+  set_time_limit(120s)
+  design = Design { ..case.design(), opener: choice % case.conditions.size }
+  if valid_orders(Design { ..design, rules: [] }, [], case.shuffled_order()).is_empty() {
+    expect design.check() fails :too_few_openers(_)
+  } else {
+    expect design.check() succeeds
+    expect_goals_met(design, valid_orders(design, [], case.shuffled_order()))
+  }
+}
+
+fn expect_goals_met(design: Design, valid: [List<Stimulus>]) {
   order = found(design)
-  valid = valid_orders(design, [], case.shuffled_order())
   expect breaks(design, order, :required) == valid.is_empty()
 
   ideals = shares.fair_shares(design)

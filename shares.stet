@@ -44,9 +44,7 @@ fn fit_with_opener(design: Design, opener: Int, totals: [F64]) -> List<F64> {
 
   var left = copy totals
   left[opener] -= F64(blocks)
-
-  // A last block of one trial has no pair.
-  opening_pairs = (design.trial_count() - 1).ceil_div(design.block_size())
+  opening_pairs = blocks - Int(design.ends_on_lone_trial())
   leading = left.map(trials => trials * F64(pairs - opening_pairs) / F64(pairs))
   allowed = allowed_pairs(design, left)
   start = allowed + allowed[opener * size..(opener + 1) * size]

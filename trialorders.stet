@@ -329,6 +329,7 @@ fn inspect(design: Design, plan: Plan, unmarked: [Trial]) -> Participant {
   }
 
   if not pictures.pass_check(design, trials) { panic("a list misuses a picture") }
+  if misses_an_opening(design, trials) { panic("a block doesn't begin with the opener") }
 
   breaches = find_breaches(design.rules, trials)
   for breach in breaches {
@@ -337,6 +338,15 @@ fn inspect(design: Design, plan: Plan, unmarked: [Trial]) -> Participant {
 
   own = balance.audit(balance.count_pairs(trials, size), size, plan.shares, 1)
   Participant { trials, tallies, balance: own, breaches }
+}
+
+fn misses_an_opening(design: Design, trials: [Trial]) -> Bool {
+  opener = design.opener else return false
+  for at, trial in trials {
+    if (at == 0 or trial.rest_ms is not none) and trial.condition != opener { return true }
+  }
+
+  false
 }
 
 fn tally(trials: [Trial], condition: Int) -> Tally {

@@ -1,4 +1,5 @@
-// Makes an order for the search to start from, in which most repeats already keep their lags.
+// Makes an order for the search to start from, in which any opener begins each block, and most
+// repeats already keep their lags.
 
 import random
 import ./design { Design, Repeat }
@@ -8,6 +9,9 @@ import ./trial { Stimulus }
 // a list that has narrow lags and no other trials.
 pub type Pattern = drawn | blocks
 
+// One of the items, and the lag that it's meant to have if it's in a repeat.
+data Thread { item: Stimulus, lag: Int }
+
 // `items` has all of a list's trials but the first showings of pictures that come back. This adds
 // those, and keeps the items in roughly the same order.
 pub fn weave(
@@ -16,11 +20,11 @@ pub fn weave(
   pattern: Pattern,
   edit rng: random.Rng,
 ) -> List<Stimulus> {
-  if not design.has_repeats() { return items }
+  if not design.has_repeats() and design.opener is none { return items }
 
   // A picture with a long lag has to be shown early enough to come back before the end.
   size = design.trial_count()
-  var timed = List<(F64, Stimulus, Int)>()
+  var timed = List<(F64, Thread)>()
   for index, item in items {
     lag = match design.repeat_of(item.condition) {
       none => 0
@@ -28,22 +32,72 @@ pub fn weave(
       some(repeat) => block_lag(repeat, items.size, index)
     }
 
-    timed.push((F64(index) * F64(size - lag), item, lag))
+    timed.push((F64(index) * F64(size - lag), Thread { item, lag }))
   }
 
+  threads = timed.sorted_by(((time, _)) => time).map(((_, thread)) => thread)
   var order: List<Stimulus?> = List.filled(size, none)
+
+  // From the last block back, so that each still has room for its opening picture to come back.
+  openings = choose_openings(design, threads, pattern, edit rng)
+  block_size = design.block_size()
+  for block, index in reverse openings {
+    threads[index].place(design, edit order[block * block_size..])
+  }
+
+  placed = Set.of(openings)
   var at = 0
-  for (_, item, lag) in timed.sorted_by(((time, _, _)) => time) {
+  for index, thread in threads {
+    if placed.has(index) { continue }
     while order[at] is not none { at += 1 }
-    if design.repeat_of(item.condition) is some(repeat) {
-      order[at] = Stimulus { ..item, condition: repeat.source }
-      order[at + 1 + free_lag(order[at + 1..], repeat, lag)] = item
-    } else {
-      order[at] = item
-    }
+    thread.place(design, edit order[at..])
   }
 
   order.map(stimulus => stimulus else panic("there's a trial for each place"))
+}
+
+// Puts the first showing in the first of these places, and any second one in a free place after it.
+fn Thread.place(self, design: Design, edit places: [Stimulus?]) {
+  if design.repeat_of(@item.condition) is some(repeat) {
+    places[0] = Stimulus { ..@item, condition: repeat.source }
+    places[1 + free_lag(places[1..], repeat, @lag)] = @item
+  } else {
+    places[0] = @item
+  }
+}
+
+// Returns which of the threads begins each block, or nothing if there's no opener.
+fn choose_openings(
+  design: Design,
+  threads: [Thread],
+  pattern: Pattern,
+  edit rng: random.Rng,
+) -> List<Int> {
+  opener = design.opener else return []
+  var choices = List<Int>()
+  for index, Thread { item, .. } in threads {
+    if (design.repeat_of(item.condition)?.source else item.condition) == opener {
+      choices.push(index)
+    }
+  }
+
+  // Taking them in order keeps an even spread even, but would leave a shuffle with too few of the
+  // opener's other trials near its start.
+  if pattern is :drawn { rng.shuffle(edit choices) }
+
+  // A last block of one trial gets the last choice, whose picture can't come back.
+  if design.ends_on_lone_trial() {
+    shown_once = choices.find_last_where(index => threads[index].item.condition == opener)
+    choices.swap(shown_once else panic("a checked design has one"), choices.size - 1)
+  }
+
+  (size, block_size) = (design.trial_count(), design.block_size())
+  var chosen =
+    List.filled_by(design.block_count(), block => choices[block * block_size * choices.size / size])
+
+  // The others go back in order, so that long lags still come early.
+  chosen[..chosen.size - 1].sort()
+  chosen
 }
 
 // Returns the lag of the item at `index`, if the items are split evenly into as many blocks as the

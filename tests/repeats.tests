@@ -3,7 +3,8 @@
 import /design { Design, Impasse, Repeat }
 import /lags { Lags }
 import /samples {
-  RepeatCase, can_be_paired, design_of, gap, max_run, picture_gap, pool_of, preferred, with_repeat,
+  RepeatCase, can_be_paired, can_come_at, design_of, gap, max_run, picture_gap, pool_of, preferred,
+  with_repeat,
 }
 import /spacing { Breach, find_breaches }
 import /trial { Trial }
@@ -129,7 +130,7 @@ test "any design with repeats gets true lists that can be extended, or gets none
   for participant in study.participants { expect_true_repeats(design, participant) }
 }
 
-// Tries every way to finish an order of conditions that keeps the lags and required rules.
+// Tries every way to finish an order of conditions that keeps any opener, lags and required rules.
 fn is_possible(design: Design, order: [Int] = []) -> Bool {
   trials = order.map(condition => Trial { condition, picture: 0, rest_ms: none, pause_ms: 0 })
   required = design.rules.filter(rule => rule.strength is :required)
@@ -138,6 +139,8 @@ fn is_possible(design: Design, order: [Int] = []) -> Bool {
   }
 
   for next, condition in design.conditions {
+    if not can_come_at(design, next, order.size) { continue }
+
     is_left = order.count(one => one == next) < condition.trials
     if is_left and is_possible(design, order + [next]) { return true }
   }
@@ -145,10 +148,15 @@ fn is_possible(design: Design, order: [Int] = []) -> Bool {
   order.size == design.trial_count()
 }
 
-// Returns the design with no rules, and with the conditions from `count` on as plain ones.
+// Returns the design with no rules, and with the conditions from `count` on as plain ones. An
+// opener can make any repeat compete for a first showing, so with one they only lose their limits.
 fn first_lags(design: Design, count: Int) -> Design {
   var fewer = Design { ..design, rules: [] }
-  for edit condition in fewer.conditions[count..] { condition.repeat = none }
+  for edit condition in fewer.conditions[count..] {
+    unlimited = condition.repeat.map(repeat => Repeat { source: repeat.source, min_lag: 0 })
+    condition.repeat = if design.opener is none { none } else { unlimited }
+  }
+
   fewer
 }
 
@@ -156,9 +164,24 @@ type TinyCase = RepeatCase where it.left_over.sum() + 2 * it.repeats.sum(one => 
 
 test "a refusal names the first repeat or rule that no order can keep" (case: TinyCase) {
   set_time_limit(120s)
+  expect_fair_refusal(case.design())
+}
+
+test "with an opener too, a design is only refused for what no order can keep" (
+  case: TinyCase,
+  choice: Size,
+) {
+  set_time_limit(120s)
   design = case.design()
+  plain = List.filled_by(design.conditions.size, i => i).filter(i => not design.is_repeat(i))
+  expect_fair_refusal(Design { ..design, opener: plain[choice % plain.size] })
+}
+
+fn expect_fair_refusal(design: Design) {
   _ = build(design, 1) catch problem {
-    if problem is :no_order_for_lags(name) {
+    if design.opener is not none and problem is :too_few_openers(_) | :opener_cannot_come_back(_) {
+      expect not is_possible(first_lags(design, 0))
+    } else if problem is :no_order_for_lags(name) {
       at = design.conditions.find_where(one => one.name == name) else panic("it names a condition")
       expect is_possible(first_lags(design, at)) and not is_possible(first_lags(design, at + 1))
     } else {
