@@ -91,6 +91,36 @@ int main() {
 - Every list has one more "new then old" than "old then new", so the group gets `uneven` as it grows. With 100 of each and 24 participants, "old then new" has 1,176 for an ideal of 1,194.
 - Lags of 0 to 1 can only balance as new, new, old, old, where every lag is 1. Wider limits avoid that.
 
+## An opener
+If you drop each block's first trial from the analysis, name a condition that you can spare as the **opener**. It begins every list, and comes first after each rest, even in a shorter last block:
+
+```cpp
+#include <iostream>
+#include "trialorders.hpp"
+
+int main() {
+  using namespace trialorders;
+  enum { Filler, Faces, Houses };
+  Design design{
+      .conditions = {{.name = "filler", .trials = 4}, {.name = "faces", .trials = 18}, {.name = "houses", .trials = 18}},
+      .rests = Rests{.every = 10, .ms = 30000},
+      .seed = 7,
+      .opener = Filler,
+  };
+  for (int i = 0; i < 40; i++) design.pictures.push_back({.name = std::to_string(i) + ".png"});
+
+  Study study(design, 12);
+  auto trials = items(study.participants()[0].trials);
+  for (size_t at = 0; at < trials.size(); at++) {
+    if (trials[at].condition == Filler) std::cout << at << "\n";  // 0, 10, 20 and 30
+  }
+}
+```
+- The opening trials come out of the opener's `trials`, so it needs at least one for each block. Any others can come anywhere.
+- An opening trial has a picture and a pause like any other, and the pair that it begins is counted.
+- Rules and lags apply to it too, and reach across rests. So `gap(a, opener, 1)` keeps condition a from coming just before a rest. If a required rule or a lag can't be kept along with the opener, the design is refused, and the error names that rule or repeat. A preferred rule gives way.
+- The opener can be a source, but not a repeat, since a list can't begin with an old picture. If the last block has just one trial, the opener needs a picture that doesn't come back.
+
 ## The audit
 | Field | What it has |
 |-|-|

@@ -31,6 +31,8 @@ test "$(dist/readme1 | cksum)" = "1357545614 995"
 compile dist/readme2
 test "$(dist/readme2 | grep -c 'first shown')" -eq 80
 test "$(dist/readme2 | cksum)" = "1895164123 4366"
+compile dist/readme3
+test "$(dist/readme3 | tr '\n' ' ')" = "0 10 20 30 "
 
 status=0
 dist/memory_study -1 2027 2>dist/refusal || status=$?

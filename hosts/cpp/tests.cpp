@@ -450,6 +450,56 @@ static void a_refusal_names_the_repeat_source_or_rule_at_fault() {
   EXPECT(refusal(design) == "the showings of \"old\" and of its source must be 1");
 }
 
+// Expects the opener in each list's first trial, and in each one after a rest.
+static void expect_opened(const Design &design, int64_t participants, int64_t blocks) {
+  Study study(design, participants);
+  for (const auto &participant : study.participants()) {
+    std::vector<int64_t> openings;
+    for (const auto &trial : items(participant.trials)) {
+      if (openings.empty() || trial.rest_ms.is_some) openings.push_back(trial.condition);
+    }
+    EXPECT(openings == std::vector<int64_t>(blocks, design.opener.value()));
+  }
+}
+
+static void each_block_begins_with_the_opener_that_the_caller_wrote() {
+  Design design = design_of({401, 99});
+  design.rests->every = 100;
+  for (int opener : {0, 1}) {
+    design.opener = opener;
+    expect_opened(design, 24, 5);
+    expect_drift_under(2, design, 24);
+    EXPECT(contents(Study(design, 3).participants()[2]) == contents(Study(design, 24).participants()[2]));
+  }
+}
+
+static void long_lists_keep_their_opener_and_lags() {
+  Design design = with_repeat(design_of({4000, 48000}), "old", 48000, {.source = 1, .min_lag = 5, .max_lag = 15});
+  for (int opener : {0, 1}) {
+    design.opener = opener;
+    expect_opened(design, 1, 4000);
+    expect_true_repeats(design, Study(design, 1).participants()[0]);
+  }
+}
+
+static void a_refusal_says_what_is_wrong_with_the_opener() {
+  Design design = design_of({81, 20});
+  design.rests = std::nullopt;
+  for (int opener : {2, -1}) {
+    design.opener = opener;
+    EXPECT(refusal(design) == "the opener isn't one of the conditions");
+  }
+
+  design = with_repeat(new_pictures(5), "old", 5, {.source = 0});
+  design.opener = 1;
+  EXPECT(refusal(design) == "the opener \"old\" is a repeat, so it can't begin a list");
+  design.opener = 0;
+  design.rests = Rests{.every = 1, .ms = 0};
+  EXPECT(refusal(design) == "the opener \"new\" has fewer trials than there are blocks");
+  design.rests->every = 9;
+  EXPECT(refusal(design) == "the opener \"new\" is alone in the last block, so its pictures can't all come back");
+}
+
 // Returns a hash of every list and audit in a study.
 static uint64_t fingerprint(const Study &study) {
   uint64_t hash = 0;
@@ -520,5 +570,8 @@ int main() {
   a_repeat_can_directly_follow_its_source();
   long_lists_keep_their_lags();
   a_refusal_names_the_repeat_source_or_rule_at_fault();
+  each_block_begins_with_the_opener_that_the_caller_wrote();
+  long_lists_keep_their_opener_and_lags();
+  a_refusal_says_what_is_wrong_with_the_opener();
   designs_with_no_opener_keep_their_lists_and_audits();
 }

@@ -77,6 +77,7 @@ struct Design {
   std::optional<Rests> rests{};
   std::vector<int64_t> pauses_ms{};  // List a pause twice to have it twice as often.
   uint64_t seed = 0;
+  std::optional<int64_t> opener{};  // The position of a condition that every block has to begin with.
 };
 
 // The design was refused, or the call couldn't finish. There are no lists.
@@ -119,6 +120,7 @@ class Study {
         .rests = {.is_some = design.rests.has_value(), .value = design.rests.value_or(Rests{})},
         .pauses_ms = {pauses_ms.data(), pauses_ms.size(), 0},
         .seed = design.seed,
+        .opener = {.is_some = design.opener.has_value(), .value = design.opener.value_or(0)},
     };
     trialorders_StudyOrProblem result;
     check(trialorders_try_build(heap_.get(), &request, participant_count, &result));
