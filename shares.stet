@@ -35,8 +35,7 @@ fn allowed_pairs(design: Design, totals: [F64]) -> List<F64> {
   })
 }
 
-// The opening trials are set aside in a row of their own, which is added to the opener's at the
-// end.
+// The opening trials are set aside in a row of their own, which is then added to the opener's.
 fn fit_with_opener(design: Design, opener: Int, totals: [F64]) -> List<F64> {
   (size, blocks) = (totals.size, design.block_count())
   pairs = design.trial_count() - blocks
@@ -50,17 +49,17 @@ fn fit_with_opener(design: Design, opener: Int, totals: [F64]) -> List<F64> {
   start = allowed + allowed[opener * size..(opener + 1) * size]
   in_proportion = fit(start, leading + [F64(opening_pairs)], left)
 
-  // That has the conditions end blocks in proportion too, which forbidden pairs may not allow: one
-  // that can't come before the opener can't come before a rest. So it's fitted again, with a column
-  // for the trials before a rest and one for the list's last. That changes nothing if they do allow
-  // it.
+  // That has the conditions end blocks in proportion too, which the rules may not allow. So it's
+  // fitted again, with a column for the trials before a rest and one for the list's last trial.
+  // If they do allow it, nothing changes.
+  last_block = design.trial_count() - (blocks - 1) * design.block_size()
   var with_ends = List<F64>()
   for first in 0..size {
+    can_precede_rest = can_end_block(design, opener, first, design.block_size())
+      and not is_ruled_out(design, first, opener)
     with_ends.extend(in_proportion[first * size..(first + 1) * size])
-    with_ends.extend([
-      if is_ruled_out(design, first, opener) { 0.0 } else { left[first] },
-      left[first],
-    ])
+    with_ends.push(if can_precede_rest { left[first] } else { 0.0 })
+    with_ends.push(if can_end_block(design, opener, first, last_block) { left[first] } else { 0.0 })
   }
 
   with_ends.extend(in_proportion[size * size..] + [0.0, 0.0])
@@ -70,6 +69,18 @@ fn fit_with_opener(design: Design, opener: Int, totals: [F64]) -> List<F64> {
     (first, second) = (cell / size, cell % size)
     opening = if first == opener { fitted[size * (size + 2) + second] } else { 0.0 }
     fitted[first * (size + 2) + second] + opening
+  })
+}
+
+// Whether the end of a block of this length is far enough from its opening trial for the condition.
+fn can_end_block(design: Design, opener: Int, condition: Int, length: Int) -> Bool {
+  between = length - 2
+  if between == 0 { return not is_ruled_out(design, opener, condition) }
+
+  not design.rules.any(rule => {
+    rule.spacing is :gap(gap)
+      and (gap.first, gap.second) == (opener, condition)
+      and gap.trials > between
   })
 }
 

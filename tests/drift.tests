@@ -2,7 +2,7 @@
 // and longer studies, on the optimized library.
 
 import /design { Design, Rests }
-import /samples { design_of, max_run }
+import /samples { design_of, gap, max_run, with_opener }
 import /trialorders { Study, build }
 
 // Returns how far each pair is above its ideal in the study's first participants.
@@ -93,4 +93,10 @@ test "if every list has to round the same way, the drift grows and is itemized" 
   (own, group) = (study.participants[0].balance.pairs[0], study.balance.pairs[0])
   expect own.fit is :closest and group.count == 12 * own.count
   expect group.fit is :uneven and study.balance.imbalances.has(group)
+}
+
+test "a last block that's too short for a second opener doesn't make the group drift" {
+  between = each(1, 2)
+  design = Design { ..design_of([6, 79 + between]), rules: [gap(0, 0, between)] }
+  expect build(with_opener(design, 0, 28), 48).balance.imbalances.is_empty()
 }

@@ -473,6 +473,24 @@ static void each_block_begins_with_the_opener_that_the_caller_wrote() {
   }
 }
 
+static void ordinary_groups_stay_near_their_fair_share_with_an_opener() {
+  std::vector<std::jthread> threads;
+  for (uint64_t first = 1; first <= 4; first++) {
+    threads.emplace_back([first] {
+      for (uint64_t seed = first; seed <= 200; seed += 4) {
+        Design design = ordinary_design(seed);
+        design.opener = seed % design.conditions.size();
+        const int64_t total = design.pictures.size();
+        if (design.rests && design.conditions[*design.opener].trials * design.rests->every < total) {
+          EXPECT(refusal(design).ends_with("has fewer trials than there are blocks"));
+        } else {
+          expect_drift_under(2, design, 48);
+        }
+      }
+    });
+  }
+}
+
 static void long_lists_keep_their_opener_and_lags() {
   Design design = with_repeat(design_of({4000, 48000}), "old", 48000, {.source = 1, .min_lag = 5, .max_lag = 15});
   for (int opener : {0, 1}) {
@@ -571,6 +589,7 @@ int main() {
   long_lists_keep_their_lags();
   a_refusal_names_the_repeat_source_or_rule_at_fault();
   each_block_begins_with_the_opener_that_the_caller_wrote();
+  ordinary_groups_stay_near_their_fair_share_with_an_opener();
   long_lists_keep_their_opener_and_lags();
   a_refusal_says_what_is_wrong_with_the_opener();
   designs_with_no_opener_keep_their_lists_and_audits();
