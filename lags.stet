@@ -42,7 +42,9 @@ pub fn mark(design: Design, trials: [Trial]) -> List<Trial>? {
   claim if result is some(marked) { are_marked(design, marked) }
   claim if result is some(marked) {
     marked.size == trials.size and every at, trial in marked {
-      trial.condition == trials[at].condition and trial.picture == trials[at].picture
+      trial.condition == trials[at].condition
+        and trial.picture == trials[at].picture
+        and trial.rest_ms == trials[at].rest_ms
     }
   }
 

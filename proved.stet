@@ -118,6 +118,21 @@ pub proof fn an_old_picture_was_seen_once_at_an_allowed_lag(
   }
 }
 
+// Picks any trial that isn't of the opener. The lab never drops it as the first of a block, whether
+// they find the blocks by the rests in the list or by counting trials.
+pub proof fn only_the_opener_begins_a_block(design: Design, count: Int, who: Size, at: Size) {
+  require who < count
+
+  claim if build(design, count) returns study and design.opener is some(opener) {
+    trials = study.participants[who].trials
+    if at < trials.size and trials[at].condition != opener {
+      at > 0
+        and trials[at].rest_ms is none
+        and if design.rests is some(rests) { rests.every > 0 and at % rests.every != 0 }
+    }
+  }
+}
+
 // Whether the pair at this cell is itemized as uneven, with this count.
 spec fn flags(audit: Balance, design: Design, cell: Int, seen: Int) -> Bool {
   any pair in audit.imbalances {

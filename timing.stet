@@ -32,6 +32,14 @@ fn deal_pauses(ring: [Int], trials: Int, turn: Int, edit rng: random.Rng) -> Lis
   pauses
 }
 
+// Whether a rest comes between each two blocks, and nowhere else.
+pub spec fn rests_are_in_place(design: Design, trials: [Trial]) -> Bool {
+  every at, trial in trials {
+    (trial.rest_ms is not none)
+      == (at > 0 and design.rests is some(rests) and rests.every != 0 and at % rests.every == 0)
+  }
+}
+
 pub fn add_timing(
   design: Design,
   order: [Stimulus],
@@ -40,6 +48,7 @@ pub fn add_timing(
   edit rng: random.Rng,
 ) -> List<Trial> {
   claim result.size == order.size
+  claim rests_are_in_place(design, result)
   claim every at, trial in result {
     trial.condition == order[at].condition and trial.picture == order[at].picture
   }

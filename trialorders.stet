@@ -59,6 +59,15 @@ pub spec fn keeps_required_rules(design: Design, participant: Participant) -> Bo
   spacing.keeps_required(design.rules, participant.trials)
 }
 
+// Whether any opener has the first trial, and each one that follows a rest.
+pub spec fn has_its_openings(design: Design, trials: [Trial]) -> Bool {
+  every at, trial in trials {
+    if design.opener is some(opener) and (at == 0 or trial.rest_ms is not none) {
+      trial.condition == opener
+    }
+  }
+}
+
 pub spec fn has_true_audit(design: Design, participant: Participant) -> Bool {
   trials = participant.trials
   balance.is_complete(participant.balance, design.conditions.size)
@@ -117,6 +126,14 @@ export fn build(design: Design, participant_count: Int) -> Study fails Problem {
 
   claim if succeeds {
     every one in result.participants { lags.are_marked(design, one.trials) }
+  }
+
+  claim if succeeds {
+    every one in result.participants { has_its_openings(design, one.trials) }
+  }
+
+  claim if succeeds {
+    every one in result.participants { timing.rests_are_in_place(design, one.trials) }
   }
 
   claim if succeeds {
@@ -195,6 +212,8 @@ fn next_participant(design: Design, plan: Plan, history: History) -> (Participan
 
   claim if succeeds { pictures.are_as_requested(design, result.0.trials) }
   claim if succeeds { lags.are_marked(design, result.0.trials) }
+  claim if succeeds { has_its_openings(design, result.0.trials) }
+  claim if succeeds { timing.rests_are_in_place(design, result.0.trials) }
   claim if succeeds { has_true_audit(design, result.0) }
   claim if succeeds { balance.is_judged_truly(result.0.balance, plan.shares, 1) }
   claim if succeeds { result.1.pair_counts.size == history.pair_counts.size }
@@ -308,6 +327,11 @@ fn inspect(design: Design, plan: Plan, unmarked: [Trial]) -> Participant {
 
   claim if succeeds { pictures.are_as_requested(design, result.trials) }
   claim if succeeds { lags.are_marked(design, result.trials) }
+  claim if succeeds { has_its_openings(design, result.trials) }
+  claim if succeeds and timing.rests_are_in_place(design, unmarked) {
+    timing.rests_are_in_place(design, result.trials)
+  }
+
   claim if succeeds { has_true_audit(design, result) }
   claim if succeeds { balance.is_judged_truly(result.balance, plan.shares, 1) }
   claim succeeds == is_valid(design, unmarked)
