@@ -1,7 +1,9 @@
 # Notes
 
 ## Open questions
-There are none. The lab's answers to the earlier ones are under "Settled with the lab".
+The lab's answers to the earlier ones are under "Settled with the lab". A different answer here changes the lists that a seed gives.
+
+- **With an opener, how should the other pairs share a forbidden pair's part?** Here they allow for the trials that a rule keeps from ending a block, because the next opening trial or their own is too close. Such a condition begins more pairs than its plain proportion. Otherwise an ordinary design with rests and a `gap` on its opener could have no balanced list, against rule 6.
 
 ## Rules that must always hold
 1. Each participant gets exactly the number of trials that I asked for in every condition.
@@ -13,7 +15,7 @@ There are none. The lab's answers to the earlier ones are under "Settled with th
 7. Every trial of a repeat shows a picture that the participant has seen exactly once before, in its source, at a lag that I allowed.
 8. If I name an opener, every block of every list that I'm handed begins with it.
 
-An ordinary design has 2 to 6 conditions of 2 to 100 trials each, no repeats, and rests no oftener than every 10 trials. Its rules, if it has any, leave slack: a `max_run` of 3 or 4 on a condition with at most a third of the trials, or a `gap` of 1 or 2 from itself on one with at most a fifth. The fixed designs that the tests expect to be balanced count too.
+An ordinary design has 2 to 6 conditions of 2 to 100 trials each, no repeats, and rests no oftener than every 10 trials. It may have an opener. Its rules, if it has any, leave slack: a `max_run` of 3 or 4 on a condition with at most a third of the trials, or a `gap` of 1 or 2 from itself on one with at most a fifth. The fixed designs that the tests expect to be balanced count too.
 
 ## Other rules that a user would notice
 - A design is refused if it has no conditions, a condition with no trials, a repeated name, showings that don't divide the trials, too few pictures in a pool, a picture in a pool that no condition uses, a rule with an unknown condition or fewer than one trial, an empty block or a negative time.
@@ -23,7 +25,7 @@ An ordinary design has 2 to 6 conditions of 2 to 100 trials each, no repeats, an
 - Asking for no participants gives an empty study.
 - With no pauses listed, every pause is 0. A rest of 0 ms is still a rest, which suits one that the participant ends.
 - The last block is shorter if the trials don't divide evenly. Conditions are balanced over the whole list, and not within each block.
-- A condition with one trial, or with one picture and a `picture_gap`, has an ideal of 0 for following itself.
+- A condition with one trial, or with one picture and a `picture_gap`, has an ideal of 0 for following itself. An opener's opening trials count here, so having just one left over doesn't make it 0.
 - A preferred rule that forbids a pair makes its ideal 0, as a required one does.
 - If preferred rules can't all be kept, the search minimizes the trials by which they fall short, and not the number of breaches. So a preferred `picture_gap` that's far too long pushes its condition to both ends of the list.
 - Very wide limits, or no greatest lag, don't give every lag the same chance. The search starts from lags within a quarter of the list of the least, since longer ones crowd the old trials into the end.

@@ -42,6 +42,7 @@ Conditions, pictures, rules, trials and participants are all numbered from 0. To
 - **Conditions** each have a number of `trials`, a `pool` of pictures, and the number of `showings` of each picture, which is 1 by default. All of those showings count as one condition. To balance second showings against first ones, make a condition a `repeat` of another.
 - **Pictures** rotate among the conditions that share their pool. Nobody sees one in two conditions, apart from a source and its repeat. A pool may have spares, which rotate in too.
 - **Rests** come after each block of `every` trials, apart from the last.
+- **An opener,** if you name one, is a condition that every block begins with.
 - **Pauses** come before each trial. Each condition gets every entry of `pauses_ms` equally often, to within one. Conditions of the same size get the same pauses, unless they have fewer trials than there are entries. Then they share the entries evenly between them.
 - **Rules** are required unless you wrap them in `preferred`:
 
@@ -88,7 +89,7 @@ int main() {
 
 **If every picture comes back and there are no other conditions,** the lags leave less room:
 - A list opens with `min_lag` + 1 new trials and ends with as many old ones, so a shorter `max_run` is refused.
-- Every list has one more "new then old" than "old then new", so the group gets `uneven` as it grows. With 100 of each and 24 participants, "old then new" has 1,176 for an ideal of 1,194.
+- Every list has one more "new then old" than "old then new", so with no opener the group gets `uneven` as it grows. With 100 of each and 24 participants, "old then new" has 1,176 for an ideal of 1,194.
 - Lags of 0 to 1 can only balance as new, new, old, old, where every lag is 1. Wider limits avoid that.
 
 ## An opener
@@ -120,6 +121,7 @@ int main() {
 - An opening trial has a picture and a pause like any other, and the pair that it begins is counted.
 - Rules and lags apply to it too, and reach across rests. So `gap(a, opener, 1)` keeps condition a from coming just before a rest. If a required rule or a lag can't be kept along with the opener, the design is refused, and the error names that rule or repeat. A preferred rule gives way.
 - The opener can be a source, but not a repeat, since a list can't begin with an old picture. If the last block has just one trial, the opener needs a picture that doesn't come back.
+- An opener uses up some slack. If every picture comes back at a narrow range of lags, such as 0 to 1, lists that balance without one can be `uneven`.
 
 ## The audit
 | Field | What it has |
@@ -132,6 +134,8 @@ int main() {
 | the study's `picture_use` | For each condition, how many participants see each picture in it, and how many make a full rotation. A picture that comes back counts in both conditions. |
 
 A pair's ideal is in proportion to both conditions' trials. A pair that a rule forbids has an ideal of 0, and the others share its part. Each participant makes up for the rounding of the earlier ones, as far as their own balance allows.
+
+With an opener, the opening trials are set aside first. The pairs that they begin are shared in proportion to the trials that the second condition has left, and all others in proportion to what both have left. A forbidden pair's ideal is still 0. If a rule forbids a condition to come just before the opener, it can't come before a rest either, so it begins more of the pairs.
 
 **The group can have an `uneven` pair even if no participant does.** For ordinary designs, which NOTES.md defines, the worst found was 2.03 off with up to 100 participants, and 2.85 with up to 1,000. Those are measured, and not guaranteed. Another seed may help. If a design makes every list round the same way, as a rest after every second trial or a tight `max_run` can, the group drifts further with each participant.
 
@@ -147,12 +151,14 @@ With repeats, 100,000 trials at lags of 5 to 15 take under a second. Long lags a
 **Checked on every call.** What's proved of these is that no list is returned without meeting them:
 - Each participant has exactly the requested trials in every condition.
 - No list breaks a required rule.
+- If there's an opener, every block of every list begins with it.
 - Each picture in a list is in one condition, from that condition's pool, and shown exactly as often as it asks. A source's picture may also be in one of its repeats, once.
 - Each trial of a repeat shows a picture that the participant has seen exactly once before, in its source, at an allowed lag.
 
 **Proved of the results:**
 - Two studies from the same design and seed have the same lists and audits for the participants that they share.
 - If a design gives a study of at least one participant, it isn't refused for any larger or smaller such study. Were the search ever to fail a later participant, they'd get the previous order of conditions and its lags, with their own pictures and pauses.
+- A rest comes between each two blocks, and nowhere else.
 - Every pair's `count` is the true count, for each participant and for the group. So are each picture's `viewers` and each tally's `trials`. `breaches` has every broken rule and nothing else.
 - A repeat's trials give their true `first_showing`, and its tally has the true least, greatest and mean lag. Other trials and tallies give none.
 - Every pair's `fit` is the right one for its `count` and `ideal`, and `imbalances` has just the pairs that aren't `closest`. So a pair that's one or more off is always itemized as `uneven`. The `ideal` is the design's share times the participants, to within a millionth. Working out that share is only tested.
@@ -160,11 +166,11 @@ With repeats, 100,000 trials at lags of 5 to 15 take under a second. Long lags a
 **Where the proofs stop.** They don't cover the C++ header, or show that a call finishes, or that a workable design is accepted. A call that runs out of memory, or that one of the library's checks for its own bugs stops, throws Error and gives no lists, even if a smaller study worked.
 
 **Only tested:**
-- That the search finds a valid and balanced order: against every possible order for lists of up to 7 trials, and on 200 generated ordinary designs.
-- That a workable design with repeats is accepted, against every possible order for lists of up to 9 trials. Their balance, and that their lags vary, are tested on fixed designs.
-- That adding rests never gets a design refused, and which repeat or rule a refusal names.
-- How far a group drifts. Those 200 stay less than 2 off at every size up to 48 participants, and five fixed designs are followed to 500 or 1,000. Two to four equal conditions with no rules or rests stay less than 1 off, if each one's trials are a multiple of the number of conditions. Nine or ten of them can reach 1.
-- The shares, how evenly pictures rotate and come back and their `cycle`, rests, pauses and mean pauses, and which designs are refused as malformed.
+- That the search finds a valid and balanced order: against every possible order for lists of up to 7 trials, and on 200 generated ordinary designs, with and without an opener.
+- That a workable design with repeats is accepted, against every possible order for lists of up to 9 trials, with and without an opener. Their balance, and that their lags vary, are tested on fixed designs.
+- That adding rests never gets a design with no opener refused, and which repeat or rule a refusal names.
+- How far a group drifts. Those 200 stay less than 2 off at every size up to 48 participants, and five fixed designs are followed to 500 or 1,000. Two to four equal conditions with no rules, rests or opener stay less than 1 off, if each one's trials are a multiple of the number of conditions. Nine or ten of them can reach 1.
+- The shares, how evenly pictures rotate and come back and their `cycle`, the rests' lengths, pauses and mean pauses, and which designs are refused as malformed.
 - The C++ header. Its tests hold the lists against the rules, lags, pools and showings that the caller wrote.
 
 ## Where things are
@@ -173,11 +179,12 @@ With repeats, 100,000 trials at lags of 5 to 15 take under a second. Long lags a
 | trialorders.stet, proved.stet | `build`, and what it promises |
 | design.stet, spacing.stet, trial.stet | The request, the rules and their check, and a list's items |
 | search.stet, moves.stet, strain.stet, skew.stet | The search, its moves, and how it scores rules and balance |
-| pairing.stet, weave.stet | How the search pairs repeats with first showings, and the orders that it starts from |
+| pairing.stet, weave.stet | How the search pairs repeats with first showings, and the orders that it starts from, which have any opener in place |
 | lags.stet | The check and audit of lags |
 | shares.stet, balance.stet | The ideal counts, and the audit of pairs |
 | pictures.stet, timing.stet | Picture rotation and its check, rests and pauses |
 | tests/drift.tests | When a group is uneven, and why |
 | tests/refusals.tests | When a design is refused for its rules, and which one is named |
 | tests/repeats.tests | Studies with repeats, and their refusals |
+| tests/openers.tests | Studies with an opener |
 | hosts/cpp/ | The C++ header, the small caller and the C++ tests, which test/hosts.sh runs along with the examples above |
