@@ -148,7 +148,7 @@ When the rules leave slack, a list takes milliseconds, and one of 100,000 trials
 With repeats, 100,000 trials at lags of 5 to 15 take under a second. Long lags are slow if every picture comes back and there are no other conditions: 4,000 trials at lags of 200 to 400 take half a minute, and a least lag of 500 in 1,000 trials takes 12 seconds to refuse. Pictures that are shown once, or wider limits, also make balance easier to reach.
 
 ## What's proved
-**Checked on every call.** What's proved of these is that no list is returned without meeting them:
+**Checked on every call.** It's proved that you never get a list that fails one of these checks:
 - Each participant has exactly the requested trials in every condition.
 - No list breaks a required rule.
 - If there's an opener, every block of every list begins with it.
@@ -156,21 +156,23 @@ With repeats, 100,000 trials at lags of 5 to 15 take under a second. Long lags a
 - Each trial of a repeat shows a picture that the participant has seen exactly once before, in its source, at an allowed lag.
 
 **Proved of the results:**
-- Two studies from the same design and seed have the same lists and audits for the participants that they share.
-- If a design gives a study of at least one participant, it isn't refused for any larger or smaller such study. Were the search ever to fail a later participant, they'd get the previous order of conditions and its lags, with their own pictures and pauses.
+- With the same design and seed, each participant gets the same list and audit, however many participants you ask for.
+- If a design is accepted for one participant, it isn't refused for more. If it's accepted for more, it isn't refused for one.
 - A rest comes between each two blocks, and nowhere else.
-- Every pair's `count` is the true count, for each participant and for the group. So are each picture's `viewers` and each tally's `trials`. `breaches` has every broken rule and nothing else.
+- Every pair's `count` is the true count, for each participant and for the group. So are each picture's `viewers` and each tally's `trials`. `breaches` has every place where a preferred rule is broken, and nothing else.
 - A repeat's trials give their true `first_showing`, and its tally has the true least, greatest and mean lag. Other trials and tallies give none.
-- Every pair's `fit` is the right one for its `count` and `ideal`, and `imbalances` has just the pairs that aren't `closest`. So a pair that's one or more off is always itemized as `uneven`. The `ideal` is the design's share times the participants, to within a millionth. Working out that share is only tested.
+- A pair whose `count` is one or more off its `ideal` is always itemized as `uneven`. Every pair's `fit` is right, and `imbalances` has just the pairs that aren't `closest`.
+- All participants have the same ideals, and the group's are their sum, apart from a rounding of up to a millionth each. That those ideals are the fair ones is only tested.
 
-**Where the proofs stop.** They don't cover the C++ header, or show that a call finishes, or that a workable design is accepted. A call that runs out of memory, or that one of the library's checks for its own bugs stops, throws Error and gives no lists, even if a smaller study worked.
+**Where the proofs stop.** They don't cover the C++ header, or show that a call finishes. Nor do they show that the search finds the best list, or any: a workable design can be refused, and a breach or an `uneven` pair may have been avoidable. REVIEWS.md has examples. A call that runs out of memory, or that one of the library's checks for its own bugs stops, throws Error and gives no lists, even if a smaller study worked.
 
 **Only tested:**
-- That the search finds a valid and balanced order: against every possible order for lists of up to 7 trials, and on 200 generated ordinary designs, with and without an opener.
-- That a workable design with repeats is accepted, against every possible order for lists of up to 9 trials, with and without an opener. Their balance, and that their lags vary, are tested on fixed designs.
+- That the search finds a valid and balanced order, with and without an opener. It's compared with every possible order for generated designs of up to 7 trials, and tried on 200 ordinary designs.
+- That participants get different orders. If the search fails a later participant, they get the previous one's order of conditions and lags, with their own pictures and pauses, and the audit doesn't say so.
+- That a workable design with repeats is accepted, against every possible order for generated designs of up to 9 trials, with and without an opener. Their balance, and that their lags vary, are tested on fixed designs.
 - That adding rests never gets a design with no opener refused, and which repeat or rule a refusal names.
 - How far a group drifts. Those 200 stay less than 2 off at every size up to 48 participants, and five fixed designs are followed to 500 or 1,000. Two to four equal conditions with no rules, rests or opener stay less than 1 off, if each one's trials are a multiple of the number of conditions. Nine or ten of them can reach 1.
-- The shares, how evenly pictures rotate and come back and their `cycle`, the rests' lengths, pauses and mean pauses, and which designs are refused as malformed.
+- The ideals, how evenly pictures rotate and come back and their `cycle`, the rests' lengths, pauses and mean pauses, and which designs are refused as malformed.
 - The C++ header. Its tests hold the lists against the rules, lags, pools and showings that the caller wrote.
 
 ## Where things are
