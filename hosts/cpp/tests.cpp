@@ -1,34 +1,13 @@
 // Tests the built library as a C++ program sees it.
 #include <algorithm>
-#include <bit>
 #include <cmath>
-#include <cstdlib>
 #include <iostream>
 #include <numeric>
 #include <random>
 #include <set>
 #include <thread>
 
-#include "trialorders.hpp"
-
-using namespace trialorders;
-
-#define EXPECT(condition)                                                \
-  do {                                                                   \
-    if (!(condition)) {                                                  \
-      std::cerr << "tests.cpp:" << __LINE__ << ": " #condition << "\n";  \
-      std::exit(1);                                                      \
-    }                                                                    \
-  } while (false)
-
-static Design design_of(const std::vector<int64_t> &trials) {
-  Design design{.rests = Rests{.every = 25, .ms = 30000}, .pauses_ms = {500, 1500}, .seed = 2027};
-  for (int64_t count : trials) {
-    design.conditions.push_back({.name = "c" + std::to_string(design.conditions.size()), .trials = count});
-    for (int i = 0; i < count; i++) design.pictures.push_back({.name = std::to_string(design.pictures.size())});
-  }
-  return design;
-}
+#include "testing.hpp"
 
 // Returns all that a participant's list says, in a form that can be compared.
 static std::vector<int64_t> contents(const trialorders_Participant &participant) {
@@ -37,16 +16,6 @@ static std::vector<int64_t> contents(const trialorders_Participant &participant)
     numbers.insert(numbers.end(), {trial.condition, trial.picture, trial.rest_ms.is_some, trial.pause_ms});
   }
   return numbers;
-}
-
-// Returns why the design is refused, or nothing if it isn't.
-static std::string refusal(const Design &design, int64_t participants = 1) {
-  try {
-    Study study(design, participants);
-    return "";
-  } catch (const Error &error) {
-    return error.what();
-  }
 }
 
 static void each_condition_has_its_trials() {
@@ -330,12 +299,6 @@ static void ordinary_groups_stay_near_their_fair_share() {
   expect_drift_under(3, without_rests({54, 39, 47}), 500);
 }
 
-// Adds a repeat to a design. Its pool has no pictures.
-static Design with_repeat(Design design, const std::string &name, int64_t trials, Condition::Repeat repeat) {
-  design.conditions.push_back({.name = name, .trials = trials, .pool = "ignored", .repeat = repeat});
-  return design;
-}
-
 // Returns a design with one condition, "new", and no rests.
 static Design new_pictures(int64_t trials) {
   Design design = design_of({trials});
@@ -516,39 +479,6 @@ static void a_refusal_says_what_is_wrong_with_the_opener() {
   EXPECT(refusal(design) == "the opener \"new\" has fewer trials than there are blocks");
   design.rests->every = 9;
   EXPECT(refusal(design) == "the opener \"new\" is alone in the last block, so its pictures can't all come back");
-}
-
-// Returns a hash of every list and audit in a study.
-static uint64_t fingerprint(const Study &study) {
-  uint64_t hash = 0;
-  auto add = [&](auto... numbers) {
-    ((hash = std::rotl(hash ^ std::bit_cast<uint64_t>(static_cast<double>(numbers)), 23) * 0x100000001b3), ...);
-  };
-  auto add_balance = [&](const trialorders_Balance &balance) {
-    for (const auto &pairs : {balance.pairs, balance.imbalances}) {
-      for (const auto &pair : items(pairs)) add(pair.first, pair.second, pair.count, pair.ideal, pair.fit);
-    }
-  };
-
-  for (const auto &participant : study.participants()) {
-    for (const auto &trial : items(participant.trials)) {
-      add(trial.condition, trial.picture, trial.pause_ms);
-      if (trial.rest_ms.is_some) add(trial.rest_ms.value);
-      if (trial.first_showing.is_some) add(trial.first_showing.value);
-    }
-    for (const auto &tally : items(participant.tallies)) {
-      add(tally.trials, tally.mean_pause_ms);
-      if (tally.lags.is_some) add(tally.lags.value.least, tally.lags.value.greatest, tally.lags.value.mean);
-    }
-    for (const auto &breach : items(participant.breaches)) add(breach.rule, breach.trial);
-    add_balance(participant.balance);
-  }
-  add_balance(study.balance());
-  for (const auto &use : study.picture_use()) {
-    add(use.cycle);
-    for (int64_t viewers : items(use.viewers)) add(viewers);
-  }
-  return hash;
 }
 
 // These are README.md's examples, as they were before there were openers. If they have to change, tell
