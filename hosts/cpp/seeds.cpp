@@ -3,6 +3,7 @@
 #include <atomic>
 #include <numeric>
 #include <random>
+#include <set>
 #include <thread>
 
 #include "testing.hpp"
@@ -25,6 +26,39 @@ static Design with_seed(Design design, uint64_t seed) {
 static Design with_opener(Design design, int64_t opener) {
   design.opener = opener;
   return design;
+}
+
+// Calls `test` with each seed from 0, on a few threads.
+template <class Test>
+static void for_seeds(uint64_t count, Test test) {
+  std::atomic<uint64_t> next = 0;
+  std::vector<std::jthread> threads;
+  for (int i = 0; i < 4; i++) {
+    threads.emplace_back([&] {
+      for (uint64_t seed = next++; seed < count; seed = next++) test(seed);
+    });
+  }
+}
+
+// Expects the design to be accepted, and returns each participant's order of conditions.
+static std::vector<std::vector<int64_t>> orders(const Design &design, int64_t participants = 1) try {
+  Study study(design, participants);
+  std::vector<std::vector<int64_t>> all;
+  for (const auto &participant : study.participants()) {
+    all.emplace_back();
+    for (const auto &trial : items(participant.trials)) all.back().push_back(trial.condition);
+  }
+  return all;
+} catch (const Error &error) {
+  std::cerr << "seed " << design.seed << ": " << error.what() << "\n";
+  std::exit(1);
+}
+
+// Returns an order that has a run of each of these conditions, with its number of trials.
+static std::vector<int64_t> runs(const std::vector<std::pair<int64_t, int64_t>> &parts) {
+  std::vector<int64_t> order;
+  for (auto [condition, trials] : parts) order.insert(order.end(), trials, condition);
+  return order;
 }
 
 // 100 new trials, and then 100 old ones and 100 lures.
@@ -59,6 +93,35 @@ static void studies_under_way_keep_their_lists_and_audits() {
   EXPECT(fingerprint(Study(paused, 24)) == 6036604509119826921u);
 }
 
+static void a_study_phase_can_come_before_a_test_phase() {
+  for_seeds(20, [](uint64_t seed) {
+    orders(with_seed(study_then_test(), seed));
+    EXPECT(orders(with_seed(plain({200, 200}, {gap(1, 0, 1)}), seed))[0] == runs({{0, 200}, {1, 200}}));
+  });
+
+  Study study(with_seed(study_then_test(), 7), 24);
+  std::set<std::vector<int64_t>> distinct;
+  for (const auto &participant : study.participants()) {
+    std::vector<int64_t> order;
+    for (const auto &trial : items(participant.trials)) order.push_back(trial.condition);
+    EXPECT(std::count(order.begin(), order.begin() + 100, 0) == 100 && distinct.insert(order).second);
+    for (const auto &pair : items(participant.balance.pairs)) EXPECT(pair.fit != trialorders_Fit_uneven);
+  }
+}
+
+static void phases_can_have_an_opener() {
+  for_seeds(20, [](uint64_t seed) {
+    auto expected = runs({{2, 80}, {1, 60}});
+    for (int at = 0; at <= 125; at += 25) expected.insert(expected.begin() + at, 0);
+    EXPECT(orders(with_seed(with_opener(plain({6, 60, 80}, {gap(1, 2, 2)}, 25), 0), seed))[0] == expected);
+
+    Design lures_first = with_repeat(plain({22, 160, 40}, {gap(3, 1, 2)}, 12), "old", 40, {2, 2, 12});
+    orders(with_seed(with_opener(lures_first, 0), seed));
+  });
+}
+
 int main() {
   studies_under_way_keep_their_lists_and_audits();
+  a_study_phase_can_come_before_a_test_phase();
+  phases_can_have_an_opener();
 }
