@@ -120,8 +120,46 @@ static void phases_can_have_an_opener() {
   });
 }
 
+// Draws two to four phases of one or two conditions, with a gap from each condition to those of earlier
+// phases. So any list in phases keeps its rules. Some conditions repeat an earlier one at any lag, and
+// they're listed in any order. It may have rests, and a filler that opens each block.
+static Design phased_design(uint64_t seed) {
+  std::mt19937_64 random(seed);
+  auto draw = [&](int64_t low, int64_t high) -> int64_t { return low + random() % (high - low + 1); };
+
+  std::vector<int64_t> phases;
+  for (int64_t phase = draw(1, 3); phase >= 0; phase--) {
+    for (int64_t i = draw(1, 2); i > 0; i--) phases.insert(phases.begin() + draw(0, phases.size()), phase);
+  }
+
+  const int64_t size = phases.size(), block = draw(0, 1) * draw(10, 30), width = draw(1, 2);
+  std::vector<int64_t> trials(size);
+  for (int64_t &count : trials) count = draw(10, 70);
+  const bool has_opener = draw(0, 2) == 0;
+  if (has_opener) trials.push_back(block ? (std::reduce(trials.begin(), trials.end()) - 1) / (block - 1) + 1 : 1);
+
+  Design design = with_seed(plain(trials, {}, block), seed);
+  if (has_opener) design.opener = size;
+  std::vector<bool> is_paired(size);
+  for (int64_t late = 0; late < size; late++) {
+    for (int64_t early = 0; early < size; early++) {
+      if (phases[early] >= phases[late]) continue;
+      design.rules.push_back(gap(late, early, width));
+      if (is_paired[early] || is_paired[late] || trials[late] > trials[early] || draw(0, 1)) continue;
+      design.conditions[late].repeat = {.source = early};
+      is_paired[early] = is_paired[late] = true;
+    }
+  }
+  return design;
+}
+
+static void any_design_in_phases_is_accepted() {
+  for_seeds(40, [](uint64_t seed) { orders(phased_design(seed), 2); });
+}
+
 int main() {
   studies_under_way_keep_their_lists_and_audits();
   a_study_phase_can_come_before_a_test_phase();
   phases_can_have_an_opener();
+  any_design_in_phases_is_accepted();
 }
