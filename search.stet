@@ -11,6 +11,7 @@ import random
 import ./design { Design, Repeat, Rests }
 import ./moves { Move }
 import ./pairing { Pairing }
+import ./phases { Layout, weave_phases }
 import ./skew { Scale, Shift }
 import ./strain { Gauge }
 import ./trial { Stimulus }
@@ -23,6 +24,10 @@ pub data Targets {
   // What would bring the group so far to its fair share.
   group: List<F64>,
 }
+
+// A design is hard if its first participant got no valid order from the usual starts. Those are
+// slow to fail, so the later participants skip them.
+pub data Found { order: List<Stimulus> = [], is_hard: Bool = false }
 
 // In order of priority. `tool` says which of the search's gauges, or of its scales, measures it.
 // The lags are measured by the draft's pairing.
@@ -60,26 +65,61 @@ const restart_trials = 200
 // How many sweeps randomize an order that wasn't a shuffle.
 const stirs = 100
 
-// Returns the best order that it finds, which may still break a lag or a rule. `previous` is the
-// order of the participant before, if there was one.
+// The starts in phases are as many as fit in this many trials, from one to four of each layout.
+const phased_trials = 2000
+
+// Returns the best order that it finds, which may still break a lag or a rule. `previous` is what
+// the participant before got, and has no order for the first.
+//
+// Studies under way depend on the orders that their seeds give. So a new way to search has to come
+// last, and only be tried for an order that breaks something.
 pub fn find_order(
   design: Design,
   targets: Targets,
-  previous: [Stimulus],
+  previous: Found,
   edit rng: random.Rng,
-) -> List<Stimulus> {
+) -> Found {
   scales = [Scale.new(design, targets.own), Scale.new(design, targets.group)]
-  var rng_at_start = copy rng
-  best = try_each_start(design, scales, previous, edit rng)
-  if best.is_valid() or design.rests == binding_rests(design) { return best.finish(design) }
+  rng_at_start = copy rng
+  if previous.is_hard {
+    start = valid_order(design, try_phases(design, rng_at_start)) else previous.order
+    return Found { order: build_on(design, scales, start, edit rng).finish(design), is_hard: true }
+  }
 
-  // Rests don't affect the rules, but they do limit the moves. With the same random numbers, this
-  // finds an order whenever the design would have had one without its rests.
-  start = any_valid_order(design, edit rng_at_start) else return best.finish(design)
+  var best = try_each_start(design, scales, previous.order, edit rng)
+  if not best.is_valid() {
+    best.consider(design, try_without_rests(design, rng_at_start), edit rng)
+  }
+
+  is_hard = not best.is_valid()
+  if is_hard {
+    best.consider(design, try_phases(design, rng_at_start), edit rng)
+  }
+
+  Found { order: best.finish(design), is_hard }
+}
+
+// Goes on from another search's order instead, if that's valid.
+fn Search.consider(edit self, design: Design, take other: Search?, edit rng: random.Rng) {
+  start = valid_order(design, other) else return
+  self = build_on(design, @scales, start, edit rng)
+}
+
+fn build_on(
+  design: Design,
+  scales: [Scale; 2],
+  take start: List<Stimulus>,
+  edit rng: random.Rng,
+) -> Search {
   var search = keep_rules(design, scales, start, edit rng)
   search.stir()
   search.balance()
-  search.finish(design)
+  search
+}
+
+fn valid_order(design: Design, take search: Search?) -> List<Stimulus>? {
+  found = try search
+  if found.is_valid() { found.finish(design) } else { none }
 }
 
 pub type Obstacle = repeat(Size) | rule(Size)
@@ -118,11 +158,48 @@ pub fn find_obstacle(design: Design, edit rng: random.Rng) -> Obstacle {
 
 // Looks for an order that keeps the lags and required rules, with no thought for anything else.
 fn any_valid_order(design: Design, edit rng: random.Rng) -> List<Stimulus>? {
-  rules = design.rules.filter(rule => rule.strength is :required)
-  bare = Design { ..design, rules, rests: binding_rests(design) }
+  bare = essentials(design)
   scale = Scale.indifferent(bare)
-  search = try_each_start(bare, [scale, scale], [], edit rng)
-  if search.is_valid() { search.finish(design) } else { none }
+  valid_order(design, try_each_start(bare, [scale, scale], [], edit rng))
+}
+
+// Rests don't affect the rules, but they do limit the moves. With the same random numbers, this
+// finds an order whenever the design would have had one without its rests.
+fn try_without_rests(design: Design, rng_at_start: random.Rng) -> Search? {
+  if design.rests == binding_rests(design) { return none }
+
+  bare = essentials(design)
+  scale = Scale.indifferent(bare)
+  var rng = copy rng_at_start
+  try_each_start(bare, [scale, scale], [], edit rng)
+}
+
+// Looks for a valid order near starts that are in phases. It doesn't shake them, which would take
+// far longer and undo the phases.
+fn try_phases(design: Design, rng_at_start: random.Rng) -> Search? {
+  bare = essentials(design)
+  if not phases.could_help(bare) { return none }
+
+  scale = Scale.indifferent(bare)
+  scales = [scale, scale]
+  var rng = copy rng_at_start
+  for _ in 0..(phased_trials / design.trial_count()).clamp(1, 4) {
+    for layout in Layout.all {
+      start = weave_phases(bare, evenly_spread(bare, edit rng), layout, edit rng)
+      var search = Search.new(bare, scales, start, edit rng)
+      search.descend(:lags)
+      if search.cost(:lags) == 0 { search.descend(:required) }
+      if search.is_valid() { return search }
+    }
+  }
+
+  none
+}
+
+// Returns the design with only what bears on which orders are valid.
+fn essentials(design: Design) -> Design {
+  rules = design.rules.filter(rule => rule.strength is :required)
+  Design { ..design, rules, rests: binding_rests(design) }
 }
 
 // Rests only bear on which orders are valid if an opener has to follow each.
@@ -192,6 +269,19 @@ fn keep_rules(
   take order: List<Stimulus>,
   edit rng: random.Rng,
 ) -> Search {
+  var search = Search.new(design, scales, order, edit rng)
+  search.pursue(:lags)
+  if search.cost(:lags) == 0 { search.pursue(:required) }
+  if search.is_valid() { search.pursue(:preferred) }
+  search
+}
+
+fn Search.new(
+  design: Design,
+  scales: [Scale; 2],
+  take order: List<Stimulus>,
+  edit rng: random.Rng,
+) -> Search {
   var gauges = [Gauge.new(design, :required), Gauge.new(design, :preferred)]
   pair_counts = scales[0].count(order)
   pairing = if design.has_repeats() { some(Pairing.new(design, order)) } else { none }
@@ -202,19 +292,14 @@ fn keep_rules(
     scales[0].total(pair_counts),
     scales[1].total(pair_counts),
   ]
-  var search = Search {
+  Search {
     draft: Draft { order, pairing, pair_counts, costs },
     block_size: design.block_size(),
     opener: design.opener,
     gauges,
-    scales,
+    scales: copy scales,
     rng: random.new(rng.next()),
   }
-
-  search.pursue(:lags)
-  if search.cost(:lags) == 0 { search.pursue(:required) }
-  if search.is_valid() { search.pursue(:preferred) }
-  search
 }
 
 fn Search.cost(self, goal: Goal) -> Int { @draft.costs[Int(goal)] }

@@ -14,7 +14,7 @@ fn breaks(design: Design, order: [Stimulus], strength: Strength) -> Bool {
 fn found(design: Design, previous: [Stimulus] = []) -> List<Stimulus> {
   var rng = random.new(design.seed)
   own = shares.fair_shares(design).map(share => shares.times(share, 1))
-  find_order(design, Targets { own, group: own }, previous, edit rng)
+  find_order(design, Targets { own, group: own }, Found { order: previous }, edit rng).order
 }
 
 // Counts the pairs itself, and returns whether each is within one of its ideal.
@@ -145,15 +145,15 @@ test "a short list is balanced even if few moves keep its rules" {
 }
 
 test "rules that are out of the search's reach are kept by building on the previous order" {
-  // Each condition can only be followed by itself or the next, so they have to come one by one.
-  var design = design_of(List.filled(12, 4)), previous = List<Stimulus>()
+  // Only the pairs in these runs are allowed, and conditions 1 and 5 can't keep to one phase.
+  runs = [0, 1, 2, 3, 1, 4, 5, 6, 7, 5, 8, 9, 10, 11]
+  var design = design_of(List.filled_by(12, condition => 4 * runs.count(run => run == condition)))
+  previous = List.filled_by(4 * runs.size, at => Stimulus { condition: runs[at / 4], picture: at })
+  steps = List.filled_by(runs.size - 1, at => (runs[at], runs[at + 1]))
   for first in 0..12 {
-    for i in 0..4 {
-      previous.push(Stimulus { condition: first, picture: 4 * first + i })
-    }
-
     for second in 0..12 {
-      if not first <= second <= first + 1 { design.rules.push(gap(first, second, 1)) }
+      is_allowed = first == second or steps.has((first, second))
+      if not is_allowed { design.rules.push(gap(first, second, 1)) }
     }
   }
 

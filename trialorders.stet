@@ -5,7 +5,7 @@ import ./balance { Balance }
 import ./design { Design, Impasse, Problem, has_sound_repeats }
 import ./lags { Lags }
 import ./pictures { Rotation }
-import ./search
+import ./search { Found }
 import ./shares
 import ./spacing { Breach, find_breaches }
 import ./timing
@@ -43,7 +43,7 @@ pub data Study {
 data Plan { rotation: Rotation, pauses: List<Int>, shares: List<F64> }
 
 // All that a list can depend on of the earlier participants. Nothing here tells of later ones.
-data History { participants: Size = 0, pair_counts: List<Int>, last_order: List<Stimulus> = [] }
+data History { participants: Size = 0, pair_counts: List<Int>, last: Found = Found {} }
 
 // A repeat's lags count as a required rule here.
 type BreaksRequiredRule {}
@@ -231,12 +231,12 @@ fn next_participant(design: Design, plan: Plan, history: History) -> (Participan
   number = history.participants
   var rng = random.stream(design.seed, number + 1)
   slots = plan.rotation.deal(number, edit rng)
-  found = search.find_order(design, targets_for(plan, history), history.last_order, edit rng)
+  found = search.find_order(design, targets_for(plan, history), history.last, edit rng)
   (participant, order) = finish_or_fall_back(
     design,
     plan,
     history,
-    found,
+    found.order,
     slots,
     edit rng,
   ) catch _ {
@@ -250,7 +250,7 @@ fn next_participant(design: Design, plan: Plan, history: History) -> (Participan
     history.pair_counts[cell] + participant.balance.pairs[cell].count
   })
 
-  (participant, History { participants: number + 1, pair_counts, last_order: order })
+  (participant, History { participants: number + 1, pair_counts, last: Found { ..found, order } })
 }
 
 fn targets_for(plan: Plan, history: History) -> search.Targets {
@@ -276,7 +276,7 @@ fn finish_or_fall_back(
   number = history.participants
   participant = finish(design, plan, number, found, slots, edit rng) catch problem {
     if number == 0 { fail problem }
-    return (finish(design, plan, number, history.last_order, slots, edit rng), history.last_order)
+    return (finish(design, plan, number, history.last.order, slots, edit rng), history.last.order)
   }
 
   (participant, found)
@@ -316,7 +316,7 @@ spec fn is_valid(design: Design, trials: [Trial]) -> Bool {
 }
 
 spec fn has_fallback(design: Design, history: History) -> Bool {
-  history.participants > 0 and is_valid(design, untimed(history.last_order))
+  history.participants > 0 and is_valid(design, untimed(history.last.order))
 }
 
 // Checks and audits a finished list, without relying on how it was made.

@@ -245,7 +245,7 @@ test "if the search fails a later participant, they get the last order with thei
   ) fails BreaksRequiredRule {}
 
   (second, order) = finish_or_fall_back(design, plan, history, broken, slots, edit rng)
-  expect order == history.last_order
+  expect order == history.last.order
   expect second.trials.map(trial => Int(trial.condition)) == [0, 1, 0]
   expect second.trials.map(trial => trial.picture) == order.map(one => slots[one.picture])
 }

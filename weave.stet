@@ -6,8 +6,9 @@ import ./design { Design, Repeat }
 import ./trial { Stimulus }
 
 // With `blocks`, a repeat's pictures come back a block at a time. That can be the only way to fill
-// a list that has narrow lags and no other trials.
-pub type Pattern = drawn | blocks
+// a list that has narrow lags and no other trials. With `phased`, the items keep their order
+// exactly.
+pub type Pattern = drawn | blocks | phased
 
 // One of the items, and the lag that it's meant to have if it's in a repeat.
 data Thread { item: Stimulus, lag: Int }
@@ -29,10 +30,12 @@ pub fn weave(
     lag = match design.repeat_of(item.condition) {
       none => 0
       some(repeat) if pattern is :drawn => draw_lag(repeat, size, edit rng)
-      some(repeat) => block_lag(repeat, items.size, index)
+      some(repeat) if pattern is :blocks => block_lag(repeat, items.size, index)
+      some(repeat) => repeat.min_lag
     }
 
-    timed.push((F64(index) * F64(size - lag), Thread { item, lag }))
+    room = if pattern is :phased { size } else { size - lag }
+    timed.push((F64(index) * F64(room), Thread { item, lag }))
   }
 
   threads = timed.sorted_by(((time, _)) => time).map(((_, thread)) => thread)

@@ -1,0 +1,104 @@
+// Makes an order for the search to start from, in which the conditions come in phases.
+//
+// A gap from one condition to another is kept if all of the second come first. From a shuffle the
+// search can only get there by chance, since a long stretch that's out of place breaks the gap no
+// more than a short one does.
+
+import random
+import ./design { Design }
+import ./trial { Stimulus }
+import ./weave { weave }
+
+// With `mixed`, conditions share a phase if their gaps allow it, and one with no gap to or from
+// another is spread over them all. With `apart`, each has its own.
+pub type Layout = mixed | apart
+
+// Whether the design has a gap or a lag that phases could help to keep.
+pub fn could_help(design: Design) -> Bool { design.has_repeats() or not gaps_of(design).is_empty() }
+
+// Like `weave`, but first sorts the items into phases, each of which keeps their order.
+pub fn weave_phases(
+  design: Design,
+  items: [Stimulus],
+  layout: Layout,
+  edit rng: random.Rng,
+) -> List<Stimulus> {
+  var phases = number_phases(design, layout, edit rng)
+
+  // A repeat that can wait for a later phase than its source's is woven as a plain condition, and
+  // left for the search to pair. Any other takes its first showings along.
+  var loose = copy design
+  for index, condition in design.conditions {
+    repeat = condition.repeat else continue
+    is_later = phases[repeat.source] is some(first) and phases[index] is some(last) and first < last
+    if is_later and repeat.allows(max(condition.trials - 1, repeat.min_lag)) {
+      loose.conditions[index].repeat = none
+    }
+
+    phases[index] = phases[index] else phases[repeat.source]
+  }
+
+  var trials = List<Stimulus>()
+  for item in items {
+    if design.repeat_of(item.condition) is some(repeat) and not loose.is_repeat(item.condition) {
+      trials.push(Stimulus { ..item, condition: repeat.source })
+    }
+
+    trials.push(item)
+  }
+
+  weave(loose, sort_by_phase(trials, phases), :phased, edit rng)
+}
+
+// The trials that have no phase stay where they are.
+fn sort_by_phase(trials: [Stimulus], phases: [Int?]) -> List<Stimulus> {
+  var places = List<(Int, Int)>(), sorted = copy trials
+  for at, trial in trials {
+    if phases[trial.condition] is some(phase) { places.push((phase, at)) }
+  }
+
+  for index, (_, from) in places.sorted() { sorted[places[index].1] = trials[from] }
+  sorted
+}
+
+// Returns each condition's phase, if it has one. Where the gaps leave a choice, it's drawn.
+fn number_phases(design: Design, layout: Layout, edit rng: random.Rng) -> List<Int?> {
+  gaps = gaps_of(design)
+  var left = List.filled_by(design.conditions.size, condition => Int(condition))
+  left.retain(one => layout is :apart or gaps.any(gap => gap.0 == one or gap.1 == one))
+  rng.shuffle(edit left)
+
+  var phases: List<Int?> = List.filled(design.conditions.size, none), number = 0
+  while not left.is_empty() {
+    // Those that wait for the fewest others go next, so a circle of gaps is cut somewhere. Gaps in
+    // both directions keep two conditions apart, but don't say which is first.
+    waits = left.map(one => {
+      left.count(other => gaps.has((one, other)) and not gaps.has((other, one)))
+    })
+
+    var phase = List<Int>()
+    for index, one in left {
+      is_welcome = phase.all(other => {
+        layout is :mixed and not gaps.has((one, other)) and not gaps.has((other, one))
+      })
+
+      if is_welcome and waits[index] == waits.min() { phase.push(one) }
+    }
+
+    for one in phase { phases[one] = number }
+    left.retain(one => phases[one] is none)
+    number += 1
+  }
+
+  phases
+}
+
+// Returns the first and second condition of each gap that has two.
+fn gaps_of(design: Design) -> Set<(Int, Int)> {
+  var gaps = Set<(Int, Int)>()
+  for rule in design.rules {
+    if rule.spacing is :gap(gap) and gap.first != gap.second { gaps.add((gap.first, gap.second)) }
+  }
+
+  gaps
+}
