@@ -157,9 +157,25 @@ static void any_design_in_phases_is_accepted() {
   for_seeds(40, [](uint64_t seed) { orders(phased_design(seed), 2); });
 }
 
-int main() {
+// Every list has just one right order, which the rests mustn't hide.
+static void rests_break_no_preferred_rule(uint64_t seeds) {
+  for_seeds(seeds, [](uint64_t seed) {
+    for (const auto &order : orders(with_seed(plain({60, 60}, {preferred(gap(1, 0, 1))}, 12), seed), 24)) {
+      EXPECT(order == runs({{0, 60}, {1, 60}}));
+    }
+  });
+
+  for (const auto &order : orders(with_seed(plain({48, 160}, {preferred(gap(0, 1, 1))}, 16), 7), 12)) {
+    EXPECT(order == runs({{1, 160}, {0, 48}}));
+  }
+}
+
+// The slowest tests only try a few seeds, unless the argument gives their number.
+int main(int argc, char **argv) {
+  const uint64_t slow_seeds = argc > 1 ? std::stoull(argv[1]) : 4;
   studies_under_way_keep_their_lists_and_audits();
   a_study_phase_can_come_before_a_test_phase();
   phases_can_have_an_opener();
   any_design_in_phases_is_accepted();
+  rests_break_no_preferred_rule(slow_seeds);
 }
