@@ -171,6 +171,54 @@ static void rests_break_no_preferred_rule(uint64_t seeds) {
 }
 
 // The slowest tests only try a few seeds, unless the argument gives their number.
+// Draws an order of a few runs, forbids every pair that it doesn't have, and limits some conditions to
+// their longest run. So the rules can be kept, but whether the search finds out is partly luck.
+static Design tight_design(uint64_t seed) {
+  std::mt19937_64 random(seed);
+  auto draw = [&](int64_t low, int64_t high) -> int64_t { return low + random() % (high - low + 1); };
+
+  const int64_t size = draw(6, 12);
+  std::vector<int64_t> visits(size), trials(size), longest(size);
+  std::iota(visits.begin(), visits.end(), 0);
+  for (int i = 0; i < 2; i++) {
+    const int64_t again = draw(0, size - 4);
+    visits.insert(std::ranges::find(visits, again + 2) + 1, again);
+  }
+
+  std::set<std::pair<int64_t, int64_t>> pairs;
+  for (size_t at = 0; at < visits.size(); at++) {
+    const int64_t condition = visits[at], length = draw(2, 8);
+    trials[condition] += length;
+    longest[condition] = std::max(longest[condition], length);
+    pairs.insert({{condition, condition}, {visits[at - (at > 0)], condition}});
+  }
+
+  Design design = with_seed(plain(trials, {}, draw(0, 1) * draw(4, 12)), seed);
+  for (int64_t first = 0; first < size; first++) {
+    if (draw(0, 1)) design.rules.push_back(max_run(first, longest[first]));
+    for (int64_t second = 0; second < size; second++) {
+      if (!pairs.contains({first, second})) design.rules.push_back(gap(first, second, 1));
+    }
+  }
+  return design;
+}
+
+static void rules_that_are_kept_if_required_are_kept_if_preferred() {
+  for_seeds(40, [](uint64_t seed) {
+    Design design = seed % 2 ? tight_design(seed) : phased_design(seed);
+    if (refusal(design) != "") return;
+
+    // It's all of the rules, or about a half or a third of them.
+    std::mt19937_64 random(seed);
+    for (Rule &rule : design.rules) {
+      if (random() % (seed % 3 + 1) == 0) rule = preferred(rule);
+    }
+
+    Study study(design, 2);
+    for (const auto &participant : study.participants()) EXPECT(participant.breaches.size == 0);
+  });
+}
+
 int main(int argc, char **argv) {
   const uint64_t slow_seeds = argc > 1 ? std::stoull(argv[1]) : 4;
   studies_under_way_keep_their_lists_and_audits();
@@ -178,4 +226,5 @@ int main(int argc, char **argv) {
   phases_can_have_an_opener();
   any_design_in_phases_is_accepted();
   rests_break_no_preferred_rule(slow_seeds);
+  rules_that_are_kept_if_required_are_kept_if_preferred();
 }
