@@ -13,6 +13,7 @@ import ./moves { Move }
 import ./pairing { Pairing }
 import ./phases { Layout, weave_phases }
 import ./skew { Scale, Shift }
+import ./spacing { Rule, Spacing }
 import ./strain { Gauge }
 import ./trial { Stimulus }
 import ./weave { weave }
@@ -82,27 +83,30 @@ pub fn find_order(
   scales = [Scale.new(design, targets.own), Scale.new(design, targets.group)]
   rng_at_start = copy rng
   if previous.is_hard {
-    start = valid_order(design, try_phases(design, rng_at_start)) else previous.order
+    start = try_phases(all_required(design), rng_at_start) else previous.order
     return Found { order: build_on(design, scales, start, edit rng).finish(design), is_hard: true }
   }
 
   var best = try_each_start(design, scales, previous.order, edit rng)
-  if not best.is_valid() {
-    best.consider(design, try_without_rests(design, rng_at_start), edit rng)
+  if not best.is_valid() and try_without_rests(design, rng_at_start) is some(start) {
+    best = build_on(design, scales, start, edit rng)
   }
 
+  // The first participant gets every chance that they'd have if the preferred rules were required.
+  // The later ones can build on their order.
   is_hard = not best.is_valid()
-  if is_hard {
-    best.consider(design, try_phases(design, rng_at_start), edit rng)
+  has_preferences = design.rules.any(rule => rule.strength is :preferred)
+  if previous.order.is_empty() and has_preferences and best.strain() != (0, 0, 0) {
+    if try_every_way(all_required(design), rng_at_start) is some(start) {
+      best = build_on(design, scales, start, edit rng)
+    }
+  }
+
+  if not best.is_valid() and try_phases(design, rng_at_start) is some(start) {
+    best = build_on(design, scales, start, edit rng)
   }
 
   Found { order: best.finish(design), is_hard }
-}
-
-// Goes on from another search's order instead, if that's valid.
-fn Search.consider(edit self, design: Design, take other: Search?, edit rng: random.Rng) {
-  start = valid_order(design, other) else return
-  self = build_on(design, @scales, start, edit rng)
 }
 
 fn build_on(
@@ -115,11 +119,6 @@ fn build_on(
   search.stir()
   search.balance()
   search
-}
-
-fn valid_order(design: Design, take search: Search?) -> List<Stimulus>? {
-  found = try search
-  if found.is_valid() { found.finish(design) } else { none }
 }
 
 pub type Obstacle = repeat(Size) | rule(Size)
@@ -158,25 +157,53 @@ pub fn find_obstacle(design: Design, edit rng: random.Rng) -> Obstacle {
 
 // Looks for an order that keeps the lags and required rules, with no thought for anything else.
 fn any_valid_order(design: Design, edit rng: random.Rng) -> List<Stimulus>? {
-  bare = essentials(design)
-  scale = Scale.indifferent(bare)
-  valid_order(design, try_each_start(bare, [scale, scale], [], edit rng))
+  try_for_validity(essentials(design), random.new(rng.next()))
+}
+
+// Returns a valid order if any search for one that `find_order` makes with these random numbers
+// would find it. They don't affect each other, so here the quickest comes first.
+fn try_every_way(design: Design, rng: random.Rng) -> List<Stimulus>? {
+  if design.rules.any(rule => rule.strength is :required and is_too_crowded(design, rule.spacing)) {
+    return none
+  }
+
+  try_phases(design, rng) else try_without_rests(design, rng) else try_for_validity(design, rng)
+}
+
+// Whether the list is too short to keep a rule in any order, which a search is slow to find out.
+fn is_too_crowded(design: Design, spacing: Spacing) -> Bool {
+  condition = design.conditions[spacing.subject()]
+  others = design.trial_count() - condition.trials
+  match spacing {
+    :max_run(run) => (condition.trials - 1) / run.trials > others
+    :gap(gap) => gap.first == gap.second and condition.trials - 1 > others / gap.trials
+    :picture_gap(gap) => {
+      // One picture is first shown after all of the others, and then has to fit in its showings.
+      room = design.trial_count() - condition.picture_count()
+      condition.showings > 1 and gap.trials >= room / (condition.showings - 1)
+    }
+  }
+}
+
+// Tries the usual starts, with no thought for balance. That has no effect on whether they get to a
+// valid order.
+fn try_for_validity(design: Design, rng_at_start: random.Rng) -> List<Stimulus>? {
+  scale = Scale.indifferent(design)
+  var rng = copy rng_at_start
+  search = try_each_start(design, [scale, scale], [], edit rng)
+  if search.is_valid() { search.finish(design) } else { none }
 }
 
 // Rests don't affect the rules, but they do limit the moves. With the same random numbers, this
 // finds an order whenever the design would have had one without its rests.
-fn try_without_rests(design: Design, rng_at_start: random.Rng) -> Search? {
+fn try_without_rests(design: Design, rng: random.Rng) -> List<Stimulus>? {
   if design.rests == binding_rests(design) { return none }
-
-  bare = essentials(design)
-  scale = Scale.indifferent(bare)
-  var rng = copy rng_at_start
-  try_each_start(bare, [scale, scale], [], edit rng)
+  try_for_validity(essentials(design), rng)
 }
 
 // Looks for a valid order near starts that are in phases. It doesn't shake them, which would take
 // far longer and undo the phases.
-fn try_phases(design: Design, rng_at_start: random.Rng) -> Search? {
+fn try_phases(design: Design, rng_at_start: random.Rng) -> List<Stimulus>? {
   bare = essentials(design)
   if not phases.could_help(bare) { return none }
 
@@ -189,11 +216,15 @@ fn try_phases(design: Design, rng_at_start: random.Rng) -> Search? {
       var search = Search.new(bare, scales, start, edit rng)
       search.descend(:lags)
       if search.cost(:lags) == 0 { search.descend(:required) }
-      if search.is_valid() { return search }
+      if search.is_valid() { return search.finish(design) }
     }
   }
 
   none
+}
+
+fn all_required(design: Design) -> Design {
+  Design { ..design, rules: design.rules.map(rule => Rule { ..rule, strength: :required }) }
 }
 
 // Returns the design with only what bears on which orders are valid.

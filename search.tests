@@ -77,6 +77,15 @@ fn expect_goals_met(design: Design, valid: [List<Stimulus>]) {
   }
 }
 
+test "a rule is too crowded just when no order keeps it" (case: TinyCase) {
+  design = case.design()
+  for rule in all_required(design).rules {
+    is_impossible =
+      valid_orders(Design { ..design, rules: [rule] }, [], case.shuffled_order()).is_empty()
+    expect is_too_crowded(design, rule.spacing) == is_impossible
+  }
+}
+
 // Whether any order keeps the required rules among the first `count`.
 fn can_keep_first(case: TinyCase, count: Int) -> Bool {
   var design = case.design()
