@@ -121,6 +121,42 @@ test "the pauses vary when each picture is a condition of its own" {
   }
 }
 
+// Returns how often each picture, or each condition, has each of the design's pauses in some lists.
+fn pause_counts(design: Design, lists: [Participant], key: fn(Trial) -> Int) -> List<Int> {
+  var by_key = Map<Int, List<Int>>()
+  for participant in lists {
+    for trial in participant.trials {
+      pause = design.pauses_ms.find(trial.pause_ms) else panic("it's one of the design's")
+      by_key.get_or_insert(key(trial), List.filled(design.pauses_ms.size, 0))[pause] += 1
+    }
+  }
+
+  by_key.values().flat_map(counts => counts)
+}
+
+test "pauses aren't tied to pictures when each is a condition of its own" {
+  set_time_limit(120s)
+  design = Design { ..design_of(List.filled(12, 1), 7), pauses_ms: [1000, 2000, 3000] }
+  lists = build(design, 240).participants
+  for one in lists { expect pause_counts(design, [one], _ => 0) == [4, 4, 4] }
+  expect pause_counts(design, lists[..24], trial => trial.condition) == List.filled(36, 8)
+  expect pause_counts(design, lists[..24], trial => trial.picture).all(count => count > 0)
+  expect pause_counts(design, lists, trial => trial.picture).all(count => count >= 50)
+}
+
+test "pauses aren't tied to pictures when each condition only has room for half of them" {
+  set_time_limit(120s)
+  pauses_ms = List.filled_by(8, i => 500 * (i + 1))
+  design = Design { ..design_of(List.filled(6, 4), 7), pauses_ms }
+  lists = build(design, 240).participants
+  for one in lists {
+    expect pause_counts(design, [one], _ => 0) == List.filled(8, 3)
+  }
+
+  expect pause_counts(design, lists[..24], trial => trial.condition) == List.filled(48, 12)
+  expect pause_counts(design, lists, trial => trial.picture).all(count => count > 0)
+}
+
 test "a study with no participants is empty, and has nothing out of balance" {
   study = build(design_of([4, 2]), 0)
   expect study.participants.is_empty() and study.balance.imbalances.is_empty()
