@@ -157,6 +157,40 @@ test "pauses aren't tied to pictures when each condition only has room for half 
   expect pause_counts(design, lists, trial => trial.picture).all(count => count > 0)
 }
 
+type Spares = Int where 0 <= it <= 4
+
+// The order of a list has no bearing on this, so it leaves out the search.
+test "over a large group, each picture gets each pause" (
+  counts: TrialCounts,
+  spares: Spares,
+  kinds: Few,
+  seed: u64,
+) {
+  set_time_limit(120s)
+  var design = design_of(counts.map(n => Int(n)), seed)
+  design.pictures = pool_of("all", design.trial_count() + spares)
+  design.pauses_ms = List.filled_by(kinds, i => i)
+  plan = plan_for(design)
+  var seen = List.filled(design.pictures.size * kinds, 0), rng = random.new(seed)
+  for number in 0..100 * seen.size / design.trial_count() {
+    slots = plan.rotation.deal(number, edit rng)
+    var order = List<Stimulus>()
+    for condition, count in counts {
+      for _ in 0..count {
+        order.push(Stimulus { condition, picture: slots[order.size] })
+      }
+    }
+
+    for trial in timing.add_timing(design, order, plan.pauses, number, edit rng) {
+      seen[trial.picture * kinds + trial.pause_ms] += 1
+    }
+  }
+
+  // A fair share is 100. Only a design with a short condition is promised about that many.
+  least = if counts.any(count => count < kinds) { 40 } else { 1 }
+  expect seen.all(count => count >= least)
+}
+
 test "a study with no participants is empty, and has nothing out of balance" {
   study = build(design_of([4, 2]), 0)
   expect study.participants.is_empty() and study.balance.imbalances.is_empty()
