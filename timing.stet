@@ -4,32 +4,52 @@ import random
 import ./design { Condition, Design }
 import ./trial { Stimulus, Trial }
 
-// Returns the pauses in the order that they're dealt in. It's shuffled so that a condition with
-// fewer trials than there are pauses doesn't get just the short ones.
-pub fn pause_ring(design: Design, edit rng: random.Rng) -> List<Int> {
-  if design.pauses_ms.is_empty() { return [0] }
+// The pauses, in the order that they're dealt in. Each condition goes on around the ring from one
+// participant to the next, so that any that don't divide evenly are spread over the group.
+//
+// Pictures go around a ring too, and the two can keep in step. A condition that's too short to get
+// every pause would then never give some of them to a picture. So a design that has one gets a
+// `reshuffle_seed`. Other designs don't, since studies under way depend on their pauses.
+pub type Pauses { ring: List<Int>, reshuffle_seed: u64? }
 
-  var ring = copy design.pauses_ms
+pub fn Pauses.new(design: Design, edit rng: random.Rng) -> Pauses {
+  var ring = if design.pauses_ms.is_empty() { [0] } else { copy design.pauses_ms }
   rng.shuffle(edit ring)
-  ring
+  has_short = design.conditions.any(condition => condition.trials < ring.size)
+  Pauses { ring, reshuffle_seed: if has_short { rng.next() } else { none } }
 }
 
-// Returns how many deals ahead a condition starts on the ring. Conditions of one size get the same
-// pauses, unless they're too short to get them all. Then each goes on from the one before, since
-// the list would otherwise have just those few.
-fn head_start(conditions: [Condition], index: Size, ring_size: Size) -> Int {
-  trials = conditions[index].trials
-  if trials >= ring_size { return 0 }
-  conditions[..index].count(earlier => earlier.trials == trials)
-}
+// Returns a participant's pauses for each condition.
+fn Pauses.deal(
+  self,
+  conditions: [Condition],
+  participant: Size,
+  edit rng: random.Rng,
+) -> List<List<Int>> {
+  var hands = List.filled(conditions.size, List<Int>())
+  positions = List.filled_by(conditions.size, index => index)
+  for trials, same_size in positions.group_by(index => conditions[index].trials) {
+    var ring = copy @ring, seats = copy same_size
+    if @reshuffle_seed is some(seed) {
+      // After each round of participants, these conditions have had every pause equally often. So
+      // each round can have a shuffle of its own.
+      round_size = ring.size / ring.size.gcd(trials)
+      var round_rng = random.stream(seed, participant / round_size)
+      round_rng.shuffle(edit ring)
+      round_rng.shuffle(edit seats)
+    }
 
-// Deals one condition's pauses. Each turn goes on around the ring from where the last one stopped,
-// so that any that don't divide evenly are spread over the group.
-fn deal_pauses(ring: [Int], trials: Int, turn: Int, edit rng: random.Rng) -> List<Int> {
-  start = turn % ring.size * (trials % ring.size)
-  var pauses = List.filled_by(trials, i => ring[(start + i) % ring.size])
-  rng.shuffle(edit pauses)
-  pauses
+    // Conditions of one size get the same pauses, unless they're too short to get them all. Then
+    // each goes on from the one before, since the list would otherwise have just those few.
+    for seat, index in seats {
+      turn = participant + if trials < ring.size { seat } else { 0 }
+      start = turn % ring.size * (trials % ring.size)
+      hands[index] = List.filled_by(trials, i => ring[(start + i) % ring.size])
+    }
+  }
+
+  for edit hand in hands { rng.shuffle(edit hand) }
+  hands
 }
 
 // Whether a rest comes between each two blocks, and nowhere else.
@@ -43,7 +63,7 @@ pub spec fn rests_are_in_place(design: Design, trials: [Trial]) -> Bool {
 pub fn add_timing(
   design: Design,
   order: [Stimulus],
-  ring: [Int],
+  pauses: Pauses,
   participant: Size,
   edit rng: random.Rng,
 ) -> List<Trial> {
@@ -53,14 +73,9 @@ pub fn add_timing(
     trial.condition == order[at].condition and trial.picture == order[at].picture
   }
 
-  var pauses = List<List<Int>>(), trials = List<Trial>()
-  for index, condition in design.conditions {
-    turn = participant + head_start(design.conditions, index, ring.size)
-    pauses.push(deal_pauses(ring, condition.trials, turn, edit rng))
-  }
-
+  var hands = pauses.deal(design.conditions, participant, edit rng), trials = List<Trial>()
   for at, Stimulus { condition, picture } in order {
-    pause_ms = pauses[condition].pop() else panic("each trial was dealt a pause")
+    pause_ms = hands[condition].pop() else panic("each trial was dealt a pause")
     trials.push(Trial { condition, picture, rest_ms: rest_before(design, at), pause_ms })
   }
 

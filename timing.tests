@@ -10,8 +10,8 @@ fn timed(design: Design, participant: Size = 0) -> List<Trial> {
     order.grow_by(condition.trials, Stimulus { condition: index, picture: 0 })
   }
 
-  ring = pause_ring(design, edit rng)
-  add_timing(design, order, ring, participant, edit rng)
+  pauses = Pauses.new(design, edit rng)
+  add_timing(design, order, pauses, participant, edit rng)
 }
 
 test "rests come between blocks, and never first or last" {
@@ -35,7 +35,9 @@ test "a condition gets each pause equally often, to within one" (
 ) {
   design = Design { ..design_of([a, b], seed), pauses_ms: List.filled_by(kinds, i => 100 * i) }
   var group = List<Trial>()
-  for participant in 0..3 {
+
+  // That's past the end of the first two rounds, where the ring may be shuffled.
+  for participant in 0..2 * kinds + 2 {
     own = timed(design, participant)
     group.extend(own)
     for trials in [own, group] {

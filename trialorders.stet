@@ -8,7 +8,7 @@ import ./pictures { Rotation }
 import ./search { Found }
 import ./shares
 import ./spacing { Breach, find_breaches }
-import ./timing
+import ./timing { Pauses }
 import ./trial { Stimulus, Trial }
 
 // What one participant gets of a condition. Only a repeat has lags.
@@ -40,7 +40,7 @@ pub data Study {
 }
 
 // What's worked out once from a design, for all of its participants.
-data Plan { rotation: Rotation, pauses: List<Int>, shares: List<F64> }
+data Plan { rotation: Rotation, pauses: Pauses, shares: List<F64> }
 
 // All that a list can depend on of the earlier participants. Nothing here tells of later ones.
 data History { participants: Size = 0, pair_counts: List<Int>, last: Found = Found {} }
@@ -202,7 +202,7 @@ fn no_history(plan: Plan) -> History { History { pair_counts: List.filled(plan.s
 fn plan_for(design: Design) -> Plan {
   var rng = random.new(design.seed)
   rotation = Rotation.new(design, edit rng)
-  Plan { rotation, pauses: timing.pause_ring(design, edit rng), shares: shares.fair_shares(design) }
+  Plan { rotation, pauses: Pauses.new(design, edit rng), shares: shares.fair_shares(design) }
 }
 
 fn next_participant(design: Design, plan: Plan, history: History) -> (Participant, History) {
