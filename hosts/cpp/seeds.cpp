@@ -219,6 +219,14 @@ static void rules_that_are_kept_if_required_are_kept_if_preferred() {
   });
 }
 
+static void narrow_lags_are_accepted_with_any_seed() {
+  for_seeds(20, [](uint64_t seed) {
+    for (const Design &design : {narrow_lags(), with_opener(narrow_lags(), 0), interlocking_lags()}) {
+      orders(with_seed(design, seed));
+    }
+  });
+}
+
 int main(int argc, char **argv) {
   const uint64_t slow_seeds = argc > 1 ? std::stoull(argv[1]) : 4;
   studies_under_way_keep_their_lists_and_audits();
@@ -227,4 +235,5 @@ int main(int argc, char **argv) {
   any_design_in_phases_is_accepted();
   rests_break_no_preferred_rule(slow_seeds);
   rules_that_are_kept_if_required_are_kept_if_preferred();
+  narrow_lags_are_accepted_with_any_seed();
 }

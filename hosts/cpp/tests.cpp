@@ -118,7 +118,8 @@ static void each_kind_of_rule_is_required_unless_it_is_preferred() {
     Intent intent{.kind = kind, .condition = 1, .trials = 2, .later = 1};
     design.rules = {intent.rule()};
     EXPECT(refusal(design) ==
-           "found no order for participant 0 that keeps rules[0] and any required rules before it, which may be impossible");
+           "found no order for participant 0 that keeps rules[0] and any required rules before it, "
+           "which may be impossible, though another seed may help");
 
     design.rules = {preferred(intent.rule())};
     Study study(design, 3);
@@ -165,7 +166,8 @@ static void an_impossible_rule_is_refused_or_itemized() {
   Design design = design_of({3});
   design.rules = {picture_gap(0, 5), max_run(0, 2)};
   EXPECT(refusal(design) ==
-         "found no order for participant 0 that keeps rules[1] and any required rules before it, which may be impossible");
+         "found no order for participant 0 that keeps rules[1] and any required rules before it, "
+         "which may be impossible, though another seed may help");
 
   design.rules[1] = preferred(design.rules[1]);
   Study study(design, 1);
@@ -405,7 +407,8 @@ static void a_refusal_names_the_repeat_source_or_rule_at_fault() {
            "the least lag of \"odd\" is negative, or above its greatest");
   }
   EXPECT(refusal(with_repeat(new_pictures(2), "old", 2, {.min_lag = 2, .max_lag = 2})) ==
-         "found no order that keeps the lags of \"old\" and of any repeats before it, which may be impossible");
+         "found no order that keeps the lags of \"old\" and of any repeats before it, "
+         "which may be impossible, though another seed may help");
 
   design.rules = {preferred(picture_gap(0, 2))};
   EXPECT(refusal(design) == "rules[0] is a picture gap on a source or a repeat, where the lags do that job");
