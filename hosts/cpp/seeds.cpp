@@ -227,6 +227,32 @@ static void narrow_lags_are_accepted_with_any_seed() {
   });
 }
 
+// Draws one or two sets of pictures that all come back, at two lags that fit them into whole blocks,
+// and a filler or two. So the fillers can come first, and then one set after the other.
+static Design blocked_design(uint64_t seed) {
+  std::mt19937_64 random(seed);
+  auto draw = [&](int64_t low, int64_t high) -> int64_t { return low + random() % (high - low + 1); };
+
+  std::vector<int64_t> trials{draw(1, 2)}, lengths;
+  for (int64_t i = draw(1, 2); i > 0; i--) {
+    lengths.push_back(draw(8, 24));
+    const int64_t blocks = draw(2, 4);
+    trials.push_back(lengths.back() * blocks + draw(0, blocks));
+  }
+
+  Design design = with_seed(plain(trials), seed);
+  if (draw(0, 1)) design.opener = 0;
+  for (int64_t source = 1; source < std::ssize(trials); source++) {
+    const int64_t lag = lengths[source - 1] - 1;
+    design = with_repeat(design, "old" + std::to_string(source), trials[source], {source, lag, lag + 1});
+  }
+  return design;
+}
+
+static void any_lags_that_fit_into_blocks_are_accepted() {
+  for_seeds(40, [](uint64_t seed) { orders(blocked_design(seed), 2); });
+}
+
 int main(int argc, char **argv) {
   const uint64_t slow_seeds = argc > 1 ? std::stoull(argv[1]) : 4;
   studies_under_way_keep_their_lists_and_audits();
@@ -236,4 +262,5 @@ int main(int argc, char **argv) {
   rests_break_no_preferred_rule(slow_seeds);
   rules_that_are_kept_if_required_are_kept_if_preferred();
   narrow_lags_are_accepted_with_any_seed();
+  any_lags_that_fit_into_blocks_are_accepted();
 }
