@@ -103,6 +103,8 @@ pub type Problem =
   | too_few_openers(Text)
   | opener_cannot_come_back(Text)
 
+const no_order_advice = "which may be impossible, though another seed may help"
+
 Problem is Shown {
   fn text(self) -> Text {
     match self {
@@ -119,14 +121,14 @@ Problem is Shown {
       :empty_blocks => "there has to be at least one trial between rests"
       :negative_time => "a rest or a pause has a negative length"
       :bad_rule(rule) => "rules[{rule}] has to name existing conditions, and at least one trial"
-      :no_order_found(Impasse { participant, rule }) => "found no order for participant {participant} that keeps rules[{rule}] and any required rules before it, which may be impossible"
+      :no_order_found(Impasse { participant, rule }) => "found no order for participant {participant} that keeps rules[{rule}] and any required rules before it, {no_order_advice}"
       :bad_source(name) => "\"{name}\" has to repeat an existing condition that isn't a repeat"
       :repeat_with_showings(name) => "the showings of \"{name}\" and of its source must be 1"
       :bad_lags(name) => "the least lag of \"{name}\" is negative, or above its greatest"
       :too_many_repeats(name) => "\"{name}\" has fewer trials than its repeats have together"
       :picture_gap_with_lags(rule) =>
         "rules[{rule}] is a picture gap on a source or a repeat, where the lags do that job"
-      :no_order_for_lags(name) => "found no order that keeps the lags of \"{name}\" and of any repeats before it, which may be impossible"
+      :no_order_for_lags(name) => "found no order that keeps the lags of \"{name}\" and of any repeats before it, {no_order_advice}"
       :unknown_opener => "the opener isn't one of the conditions"
       :opener_is_repeat(name) => "the opener \"{name}\" is a repeat, so it can't begin a list"
       :too_few_openers(name) => "the opener \"{name}\" has fewer trials than there are blocks"

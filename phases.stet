@@ -6,17 +6,24 @@
 
 import random
 import ./design { Design }
+import ./pairing { Pairing }
 import ./trial { Stimulus }
 import ./weave { weave }
 
 // With `mixed`, conditions share a phase if their gaps allow it, and one with no gap to or from
-// another is spread over them all. With `apart`, each has its own.
+// another is spread over them all. With `apart`, each has its own, which can be the only way for
+// its narrow lags to fit.
 pub type Layout = mixed | apart
+
+// If the lags don't fit, it tries as many shuffles as fit in this many trials. A very short list
+// gets fewer, since it has few orders.
+const shuffled_trials = 400_000
 
 // Whether the design has a gap or a lag that phases could help to keep.
 pub fn could_help(design: Design) -> Bool { design.has_repeats() or not gaps_of(design).is_empty() }
 
-// Like `weave`, but first sorts the items into phases, each of which keeps their order.
+// Like `weave`, but first sorts the items into phases. Each keeps their order, unless lags
+// only fit in another.
 pub fn weave_phases(
   design: Design,
   items: [Stimulus],
@@ -47,7 +54,23 @@ pub fn weave_phases(
     trials.push(item)
   }
 
-  weave(loose, sort_by_phase(trials, phases), :phased, edit rng)
+  var best = weave(loose, sort_by_phase(trials, phases), :phased, edit rng)
+  if layout is :apart or not loose.has_repeats() { return best }
+
+  // Narrow lags may have to interlock, and then hardly any move of the search's gets closer. It's
+  // far quicker to weave shuffles until one fits.
+  size = design.trial_count()
+  var fewest_strays = Pairing.new(design, best).strays.size
+  for _ in 0..min(shuffled_trials / size, 2 * size * size) {
+    if fewest_strays == 0 { break }
+
+    rng.shuffle(edit trials)
+    order = weave(loose, sort_by_phase(trials, phases), :phased, edit rng)
+    strays = Pairing.new(design, order).strays.size
+    if strays < fewest_strays { (best, fewest_strays) = (order, strays) }
+  }
+
+  best
 }
 
 // The trials that have no phase stay where they are.

@@ -1,4 +1,3 @@
-import ./pairing { Pairing }
 import ./samples { design_of, gap, with_repeat }
 
 type Phase = Int where 0 <= it <= 3

@@ -6,8 +6,8 @@ import ./design { Design, Repeat }
 import ./trial { Stimulus }
 
 // With `blocks`, a repeat's pictures come back a block at a time. That can be the only way to fill
-// a list that has narrow lags and no other trials. With `phased`, the items keep their order
-// exactly.
+// a list that has narrow lags and no other trials. With `phased`, each repeat's blocks are sized as
+// if it had a stretch to itself, and the items keep their order exactly.
 pub type Pattern = drawn | blocks | phased
 
 // One of the items, and the lag that it's meant to have if it's in a repeat.
@@ -25,15 +25,19 @@ pub fn weave(
 
   // A picture with a long lag has to be shown early enough to come back before the end.
   size = design.trial_count()
-  var timed = List<(F64, Thread)>()
+  var timed = List<(F64, Thread)>(), done = List.filled(design.conditions.size, 0)
   for index, item in items {
     lag = match design.repeat_of(item.condition) {
       none => 0
       some(repeat) if pattern is :drawn => draw_lag(repeat, size, edit rng)
       some(repeat) if pattern is :blocks => block_lag(repeat, items.size, index)
-      some(repeat) => repeat.min_lag
+      some(repeat) => {
+        own = block_lag(repeat, design.conditions[item.condition].trials, done[item.condition])
+        own.clamp(repeat.min_lag, repeat.max_lag else Int.max_value())
+      }
     }
 
+    done[item.condition] += 1
     room = if pattern is :phased { size } else { size - lag }
     timed.push((F64(index) * F64(room), Thread { item, lag }))
   }
