@@ -253,8 +253,28 @@ static void any_lags_that_fit_into_blocks_are_accepted() {
   for_seeds(40, [](uint64_t seed) { orders(blocked_design(seed), 2); });
 }
 
+// Returns the position of the rule that a refusal names, or -1 if it names none.
+static int64_t blamed_rule(const std::string &error) {
+  const size_t at = error.find("rules[");
+  return at == std::string::npos ? -1 : std::stoll(error.substr(at + 6));
+}
+
+static void a_refusal_names_the_impossible_rule_with_any_seed(uint64_t seeds) {
+  for_seeds(seeds, [](uint64_t seed) {
+    Design design = with_seed(with_repeat(plain({100}, {gap(1, 0, 1), max_run(0, 1000)}), "old", 100, {}), seed);
+    EXPECT(orders(design)[0] == runs({{0, 100}, {1, 100}}));
+
+    design.rules.push_back(max_run(0, 50));
+    const std::string error = refusal(design);
+    EXPECT(blamed_rule(error) == 2 && error.ends_with("another seed may help"));
+
+    std::swap(design.rules[1], design.rules[2]);
+    EXPECT(blamed_rule(refusal(design)) == 1);
+  });
+}
+
 int main(int argc, char **argv) {
-  const uint64_t slow_seeds = argc > 1 ? std::stoull(argv[1]) : 4;
+  const uint64_t slow_seeds = argc > 1 ? std::stoull(argv[1]) : 5;
   studies_under_way_keep_their_lists_and_audits();
   a_study_phase_can_come_before_a_test_phase();
   phases_can_have_an_opener();
@@ -263,4 +283,5 @@ int main(int argc, char **argv) {
   rules_that_are_kept_if_required_are_kept_if_preferred();
   narrow_lags_are_accepted_with_any_seed();
   any_lags_that_fit_into_blocks_are_accepted();
+  a_refusal_names_the_impossible_rule_with_any_seed(slow_seeds);
 }
