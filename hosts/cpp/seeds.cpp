@@ -273,6 +273,26 @@ static void a_refusal_names_the_impossible_rule_with_any_seed(uint64_t seeds) {
   });
 }
 
+// Whether or not the search is lucky, it agrees with itself about which rule it couldn't keep.
+static void a_design_is_accepted_up_to_the_rule_that_is_blamed(uint64_t seeds) {
+  for_seeds(seeds, [](uint64_t seed) {
+    // The first of these is harmless, and the second can seldom be kept.
+    Design design = tight_design(seed);
+    design.rules.insert(design.rules.end(), {max_run(0, design.conditions[0].trials), max_run(0, 1)});
+    if (seed % 2) design.rules.insert(design.rules.begin(), preferred(max_run(1, 1)));
+
+    const std::string error = refusal(design);
+    if (error == "") return;
+
+    const int64_t rule = blamed_rule(error);
+    EXPECT(rule >= 0 && rule != std::ssize(design.rules) - 2);
+    design.rules.resize(rule + 1);
+    EXPECT(refusal(design) != "");
+    design.rules.resize(rule);
+    orders(design);
+  });
+}
+
 int main(int argc, char **argv) {
   const uint64_t slow_seeds = argc > 1 ? std::stoull(argv[1]) : 5;
   studies_under_way_keep_their_lists_and_audits();
@@ -284,4 +304,5 @@ int main(int argc, char **argv) {
   narrow_lags_are_accepted_with_any_seed();
   any_lags_that_fit_into_blocks_are_accepted();
   a_refusal_names_the_impossible_rule_with_any_seed(slow_seeds);
+  a_design_is_accepted_up_to_the_rule_that_is_blamed(2 * slow_seeds);
 }
