@@ -74,8 +74,8 @@ pub fn Design.slot_count(self, condition: Int) -> Int {
 
 pub data Shortage { pool: Text, needed: Int, available: Int }
 
-// The search gave up on this participant, and this is the first required rule that it couldn't keep
-// along with the lags and the rules before it.
+// The search gave up on this participant, and couldn't keep this required rule along with the lags
+// and the rules before it. With just those, the design is accepted under the same seed.
 pub data Impasse { participant: Size, rule: Size }
 
 pub type Problem =

@@ -40,6 +40,15 @@ table Goal      | tool: Int {
   group_balance | 1
 }
 
+// What a search is after. One that only wants a valid order goes the same way as any other until it
+// has one, and then stops.
+data Aim { is_validity_enough: Bool, scales: [Scale; 2] }
+
+fn Aim.validity(design: Design) -> Aim {
+  scale = Scale.indifferent(design)
+  Aim { is_validity_enough: true, scales: [scale, scale] }
+}
+
 // `costs` has how far the order is from each goal. There's a pairing if the design has repeats.
 type Draft { order: List<Stimulus>, pairing: Pairing?, pair_counts: List<Int>, costs: [Int; 5] }
 
@@ -48,7 +57,7 @@ type Search {
   block_size: Int,
   opener: Int?,
   gauges: [Gauge; 2],
-  scales: [Scale; 2],
+  aim: Aim,
   rng: random.Rng,
 }
 
@@ -81,41 +90,34 @@ pub fn find_order(
   edit rng: random.Rng,
 ) -> Found {
   scales = [Scale.new(design, targets.own), Scale.new(design, targets.group)]
+  aim = Aim { is_validity_enough: false, scales }
   rng_at_start = copy rng
   if previous.is_hard {
     start = try_phases(all_required(design), rng_at_start) else previous.order
-    return Found { order: build_on(design, scales, start, edit rng).finish(design), is_hard: true }
+    return Found { order: build_on(design, aim, start, edit rng).finish(design), is_hard: true }
   }
 
-  var best = try_each_start(design, scales, previous.order, edit rng)
+  var best = try_each_start(design, aim, previous.order, edit rng)
   if not best.is_valid() and try_without_rests(design, rng_at_start) is some(start) {
-    best = build_on(design, scales, start, edit rng)
+    best = build_on(design, aim, start, edit rng)
   }
 
-  // The first participant gets every chance that they'd have if the preferred rules were required.
-  // The later ones can build on their order.
+  // If this helps the first participant, the later ones can build on their order.
   is_hard = not best.is_valid()
-  has_preferences = design.rules.any(rule => rule.strength is :preferred)
-  if previous.order.is_empty() and has_preferences and best.strain() != (0, 0, 0) {
-    if try_every_way(all_required(design), rng_at_start) is some(start) {
-      best = build_on(design, scales, start, edit rng)
-    }
+  is_first = previous.order.is_empty()
+  if is_first and not best.keeps_all() and try_as_required(design, rng_at_start) is some(start) {
+    best = build_on(design, aim, start, edit rng)
   }
 
   if not best.is_valid() and try_phases(design, rng_at_start) is some(start) {
-    best = build_on(design, scales, start, edit rng)
+    best = build_on(design, aim, start, edit rng)
   }
 
   Found { order: best.finish(design), is_hard }
 }
 
-fn build_on(
-  design: Design,
-  scales: [Scale; 2],
-  take start: List<Stimulus>,
-  edit rng: random.Rng,
-) -> Search {
-  var search = keep_rules(design, scales, start, edit rng)
+fn build_on(design: Design, aim: Aim, take start: List<Stimulus>, edit rng: random.Rng) -> Search {
+  var search = keep_rules(design, aim, start, edit rng)
   search.stir()
   search.balance()
   search
@@ -123,10 +125,10 @@ fn build_on(
 
 pub type Obstacle = repeat(Size) | rule(Size)
 
-// For a design that `find_order` has failed, returns the first repeat or required rule that the
-// search can't keep along with those before it. The failed order doesn't show that, since it may
-// break a harmless rule to come closer to an impossible one.
-pub fn find_obstacle(design: Design, edit rng: random.Rng) -> Obstacle {
+// For a design that `find_order` has failed with these random numbers, returns a repeat or required
+// rule that it can't keep along with those before it, though it keeps those without it. The failed
+// order doesn't show that, since it may break a harmless rule to come closer to an impossible one.
+pub fn find_obstacle(design: Design, rng: random.Rng) -> Obstacle {
   // With no limits on its lags, a repeat fits into any order of the other trials.
   var so_far = Design { ..design, rules: [] }
   for edit condition in so_far.conditions {
@@ -135,33 +137,54 @@ pub fn find_obstacle(design: Design, edit rng: random.Rng) -> Obstacle {
 
   last_rule = design.rules.find_last_where(rule => rule.strength is :required)
   last_repeat = design.conditions.find_last_where(condition => condition.repeat is not none)
-  var order = weave(so_far, evenly_spread(design, edit rng), :blocks, edit rng)
+  var spare_rng = copy rng
+  var order = weave(so_far, evenly_spread(design, edit spare_rng), :blocks, edit spare_rng)
   for index, condition in design.conditions {
     if condition.repeat is none { continue }
     if index == last_repeat and last_rule is none { return :repeat(index) }
     so_far.conditions[index] = condition
-    order = any_valid_order(so_far, edit rng) else return :repeat(index)
+    order = order_if_accepted(so_far, rng) else return :repeat(index)
   }
 
-  last = last_rule else panic("only a repeat or a required rule gets an order refused")
-  for index, rule in design.rules[..last] {
+  // To save time, it passes over each rule that the latest order happens to keep.
+  var suspect = last_rule else panic("only a repeat or a required rule gets an order refused")
+  var accepted_rules = 0
+  for index, rule in design.rules[..suspect] {
     so_far.rules.push(rule)
     var gauge = Gauge.new(so_far, :required)
-    if gauge.total(order) > 0 {
-      order = any_valid_order(so_far, edit rng) else return :rule(index)
+    if gauge.total(order) == 0 { continue }
+
+    order = order_if_accepted(so_far, rng) else {
+      suspect = index
+      break
     }
+
+    accepted_rules = index + 1
   }
 
-  :rule(last)
+  // A search that had to heed one of those might fail, and then that's the one to blame.
+  for index, rule in reverse design.rules[..suspect + 1] {
+    if rule.strength is :preferred { continue }
+    so_far.rules.truncate(index)
+    if index == accepted_rules or order_if_accepted(so_far, rng) is not none { return :rule(index) }
+  }
+
+  :repeat(last_repeat else panic("with no repeats or required rules, any order is valid"))
 }
 
-// Looks for an order that keeps the lags and required rules, with no thought for anything else.
-fn any_valid_order(design: Design, edit rng: random.Rng) -> List<Stimulus>? {
-  try_for_validity(essentials(design), random.new(rng.next()))
+// Returns a valid order just when `find_order` would for a first participant, but takes less time.
+fn order_if_accepted(design: Design, rng: random.Rng) -> List<Stimulus>? {
+  try_every_way(design, rng) else try_as_required(design, rng)
 }
 
-// Returns a valid order if any search for one that `find_order` makes with these random numbers
-// would find it. They don't affect each other, so here the quickest comes first.
+// Gives any preferred rules every chance that they'd have if they were required.
+fn try_as_required(design: Design, rng: random.Rng) -> List<Stimulus>? {
+  if design.rules.all(rule => rule.strength is :required) { return none }
+  try_every_way(all_required(design), rng)
+}
+
+// Makes each search that `find_order` does for the design's own required rules. They all start from
+// the same random numbers and don't affect each other, so here the quickest comes first.
 fn try_every_way(design: Design, rng: random.Rng) -> List<Stimulus>? {
   if design.rules.any(rule => rule.strength is :required and is_too_crowded(design, rule.spacing)) {
     return none
@@ -185,12 +208,10 @@ fn is_too_crowded(design: Design, spacing: Spacing) -> Bool {
   }
 }
 
-// Tries the usual starts, with no thought for balance. That has no effect on whether they get to a
-// valid order.
+// Tries the usual starts, with no thought for balance.
 fn try_for_validity(design: Design, rng_at_start: random.Rng) -> List<Stimulus>? {
-  scale = Scale.indifferent(design)
   var rng = copy rng_at_start
-  search = try_each_start(design, [scale, scale], [], edit rng)
+  search = try_each_start(design, Aim.validity(design), [], edit rng)
   if search.is_valid() { search.finish(design) } else { none }
 }
 
@@ -207,13 +228,12 @@ fn try_phases(design: Design, rng_at_start: random.Rng) -> List<Stimulus>? {
   bare = essentials(design)
   if not phases.could_help(bare) { return none }
 
-  scale = Scale.indifferent(bare)
-  scales = [scale, scale]
+  aim = Aim.validity(bare)
   var rng = copy rng_at_start
   for _ in 0..(phased_trials / design.trial_count()).clamp(1, 4) {
     for layout in Layout.all {
       start = weave_phases(bare, evenly_spread(bare, edit rng), layout, edit rng)
-      var search = Search.new(bare, scales, start, edit rng)
+      var search = Search.new(bare, aim, start, edit rng)
       search.descend(:lags)
       if search.cost(:lags) == 0 { search.descend(:required) }
       if search.is_valid() { return search.finish(design) }
@@ -238,26 +258,21 @@ fn binding_rests(design: Design) -> Rests? {
   if design.opener is none { none } else { design.rests }
 }
 
-fn try_each_start(
-  design: Design,
-  scales: [Scale; 2],
-  previous: [Stimulus],
-  edit rng: random.Rng,
-) -> Search {
-  var best = from_shuffle(design, scales, edit rng)
+fn try_each_start(design: Design, aim: Aim, previous: [Stimulus], edit rng: random.Rng) -> Search {
+  var best = from_shuffle(design, aim, edit rng)
   for _ in 0..restart_trials / design.trial_count() {
-    if best.strain() == (0, 0, 0) and best.cost(:own_balance) == 0 { break }
+    if best.keeps_all() and best.cost(:own_balance) == 0 { break }
 
-    search = from_shuffle(design, scales, edit rng)
+    search = from_shuffle(design, aim, edit rng)
     if search.draft.costs < best.draft.costs { best = search }
   }
 
   // A shuffle is the fairest start, but tight rules can be out of its reach. The last resort means
   // that once one participant has a list, the next can have a stirred version of it.
   for start in [weave(design, evenly_spread(design, edit rng), :blocks, edit rng), copy previous] {
-    if best.strain() == (0, 0, 0) or start.is_empty() { break }
+    if best.keeps_all() or start.is_empty() { break }
 
-    var search = keep_rules(design, scales, start, edit rng)
+    var search = keep_rules(design, aim, start, edit rng)
     if search.strain() < best.strain() {
       search.stir()
       search.balance()
@@ -268,10 +283,10 @@ fn try_each_start(
   best
 }
 
-fn from_shuffle(design: Design, scales: [Scale; 2], edit rng: random.Rng) -> Search {
+fn from_shuffle(design: Design, aim: Aim, edit rng: random.Rng) -> Search {
   var order = evenly_spread(design, edit rng)
   rng.shuffle(edit order)
-  var search = keep_rules(design, scales, weave(design, order, :drawn, edit rng), edit rng)
+  var search = keep_rules(design, aim, weave(design, order, :drawn, edit rng), edit rng)
   search.balance()
   search
 }
@@ -296,39 +311,39 @@ fn evenly_spread(design: Design, edit rng: random.Rng) -> List<Stimulus> {
 
 fn keep_rules(
   design: Design,
-  scales: [Scale; 2],
+  aim: Aim,
   take order: List<Stimulus>,
   edit rng: random.Rng,
 ) -> Search {
-  var search = Search.new(design, scales, order, edit rng)
+  var search = Search.new(design, aim, order, edit rng)
   search.pursue(:lags)
   if search.cost(:lags) == 0 { search.pursue(:required) }
-  if search.is_valid() { search.pursue(:preferred) }
+  if search.is_valid() and not search.keeps_all() { search.pursue(:preferred) }
   search
 }
 
 fn Search.new(
   design: Design,
-  scales: [Scale; 2],
+  aim: Aim,
   take order: List<Stimulus>,
   edit rng: random.Rng,
 ) -> Search {
   var gauges = [Gauge.new(design, :required), Gauge.new(design, :preferred)]
-  pair_counts = scales[0].count(order)
+  pair_counts = aim.scales[0].count(order)
   pairing = if design.has_repeats() { some(Pairing.new(design, order)) } else { none }
   costs = [
     Int(pairing?.strays.size else 0),
     gauges[0].total(order),
     gauges[1].total(order),
-    scales[0].total(pair_counts),
-    scales[1].total(pair_counts),
+    aim.scales[0].total(pair_counts),
+    aim.scales[1].total(pair_counts),
   ]
   Search {
     draft: Draft { order, pairing, pair_counts, costs },
     block_size: design.block_size(),
     opener: design.opener,
     gauges,
-    scales: copy scales,
+    aim: copy aim,
     rng: random.new(rng.next()),
   }
 }
@@ -338,6 +353,11 @@ fn Search.cost(self, goal: Goal) -> Int { @draft.costs[Int(goal)] }
 fn Search.strain(self) -> (Int, Int, Int) { (@cost(:lags), @cost(:required), @cost(:preferred)) }
 
 fn Search.is_valid(self) -> Bool { @cost(:lags) == 0 and @cost(:required) == 0 }
+
+// Whether the order keeps the lags, and every rule that the search is after.
+fn Search.keeps_all(self) -> Bool {
+  @is_valid() and (@aim.is_validity_enough or @cost(:preferred) == 0)
+}
 
 // Returns the order, after settling which picture each trial of a repeat shows.
 fn Search.finish(take self, design: Design) -> List<Stimulus> {
@@ -377,7 +397,7 @@ fn Search.descend(edit self, goal: Goal) {
   while @cost(goal) > 0 and idle < patience {
     // The spots go stale as the order changes, and finding them costs about as much as one sweep.
     if goal is :own_balance | :group_balance {
-      spots = @scales[goal.tool].weak_spots(@draft.order, @draft.pair_counts)
+      spots = @aim.scales[goal.tool].weak_spots(@draft.order, @draft.pair_counts)
     } else if goal is :lags and @draft.pairing is some(pairing) {
       spots = pairing.strays
     }
@@ -412,7 +432,7 @@ fn Search.try_move(edit self, guarded: Int, spots: [Int] = []) {
   move = moves.propose(@draft.order, @block_size, anchor, span, edit @rng) else return
   if not @keeps_openings(move) { return }
 
-  shift = @scales[0].shift(@draft.order, move)
+  shift = @shift(move)
   changes = @judge(move, shift, guarded) else return
   move.apply(edit @draft.order)
   if not @draft.follow([move], guarded) {
@@ -445,9 +465,14 @@ fn Search.keeps_openings(self, move: Move) -> Bool {
   move.keeps_openings(@draft.order, opener, @block_size)
 }
 
+// Returns the pairs that a move would change, unless they don't matter.
+fn Search.shift(self, move: Move) -> Shift {
+  if @aim.is_validity_enough { Shift {} } else { @aim.scales[0].shift(@draft.order, move) }
+}
+
 // Makes a move whatever it costs, and leaves the pairing to the caller.
 fn Search.force(edit self, move: Move) {
-  shift = @scales[0].shift(@draft.order, move)
+  shift = @shift(move)
   changes = @judge(move, shift, 0) else panic("no goal is guarded")
   move.apply(edit @draft.order)
   @draft.record(shift, changes)
@@ -462,7 +487,7 @@ fn Search.judge(edit self, move: Move, shift: Shift, guarded: Int) -> [Int; 5]? 
     changes[Int(goal)] = if goal is :required | :preferred {
       @gauges[goal.tool].change(@draft.order, move)
     } else {
-      @scales[goal.tool].change(@draft.pair_counts, shift)
+      @aim.scales[goal.tool].change(@draft.pair_counts, shift)
     }
 
     if Int(goal) < guarded and changes[Int(goal)] > 0 { return none }

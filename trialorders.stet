@@ -231,6 +231,7 @@ fn next_participant(design: Design, plan: Plan, history: History) -> (Participan
   number = history.participants
   var rng = random.stream(design.seed, number + 1)
   slots = plan.rotation.deal(number, edit rng)
+  rng_at_start = copy rng
   found = search.find_order(design, targets_for(plan, history), history.last, edit rng)
   (participant, order) = finish_or_fall_back(
     design,
@@ -240,7 +241,7 @@ fn next_participant(design: Design, plan: Plan, history: History) -> (Participan
     slots,
     edit rng,
   ) catch _ {
-    fail match search.find_obstacle(design, edit rng) {
+    fail match search.find_obstacle(design, rng_at_start) {
       :repeat(condition) => Problem.no_order_for_lags(design.conditions[condition].name)
       :rule(rule) => Problem.no_order_found(Impasse { participant: number, rule })
     }
