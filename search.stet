@@ -75,8 +75,8 @@ const restart_trials = 200
 // How many sweeps randomize an order that wasn't a shuffle.
 const stirs = 100
 
-// The starts in phases are as many as fit in this many trials, from one to four of each layout.
-const phased_trials = 2000
+// The starts in phases are as many as fit in this many trials, from one to eight of each layout.
+const phased_trials = 2400
 
 // Returns the best order that it finds, which may still break a lag or a rule. `previous` is what
 // the participant before got, and has no order for the first.
@@ -222,19 +222,19 @@ fn try_without_rests(design: Design, rng: random.Rng) -> List<Stimulus>? {
   try_for_validity(essentials(design), rng)
 }
 
-// Looks for a valid order near starts that are in phases. It doesn't shake them, which would take
-// far longer and undo the phases.
+// Looks for a valid order near starts that are in phases. It doesn't shake them, or break a rule to
+// keep a lag, since either would undo the phases.
 fn try_phases(design: Design, rng_at_start: random.Rng) -> List<Stimulus>? {
   bare = essentials(design)
   if not phases.could_help(bare) { return none }
 
   aim = Aim.validity(bare)
   var rng = copy rng_at_start
-  for _ in 0..(phased_trials / design.trial_count()).clamp(1, 4) {
+  for _ in 0..(phased_trials / design.trial_count()).clamp(1, 8) {
     for layout in Layout.all {
       start = weave_phases(bare, evenly_spread(bare, edit rng), layout, edit rng)
       var search = Search.new(bare, aim, start, edit rng)
-      search.descend(:lags)
+      search.descend(:lags, last_guarded: :required)
       if search.cost(:lags) == 0 { search.descend(:required) }
       if search.is_valid() { return search.finish(design) }
     }
@@ -391,8 +391,9 @@ fn Search.pursue(edit self, goal: Goal) {
   }
 }
 
-// Takes moves that do no harm, until the goal is met or they stop helping.
-fn Search.descend(edit self, goal: Goal) {
+// Takes moves that do no harm, until the goal is met or they stop helping. That's harm to the goal
+// and those before it, unless later ones are guarded too.
+fn Search.descend(edit self, goal: Goal, last_guarded: Goal? = none) {
   var idle = 0, spots = List<Int>()
   while @cost(goal) > 0 and idle < patience {
     // The spots go stale as the order changes, and finding them costs about as much as one sweep.
@@ -404,7 +405,7 @@ fn Search.descend(edit self, goal: Goal) {
 
     before = @cost(goal)
     for _ in 0..@draft.order.size {
-      @try_move(Int(goal) + 1, spots)
+      @try_move(Int(last_guarded else goal) + 1, spots)
       if @cost(goal) == 0 { return }
     }
 

@@ -109,6 +109,17 @@ static void a_study_phase_can_come_before_a_test_phase() {
   }
 }
 
+// The old trials have to come early in the test phase, or midway, or late.
+static void phases_can_limit_their_lags(uint64_t seeds) {
+  for_seeds(seeds, [](uint64_t seed) {
+    for (Condition::Repeat repeat : {Condition::Repeat{0, 0, 110}, {0, 120, 150}, {0, 190}}) {
+      Design design = with_seed(study_then_test(), seed);
+      design.conditions[1].repeat = repeat;
+      orders(design);
+    }
+  });
+}
+
 static void phases_can_have_an_opener() {
   for_seeds(20, [](uint64_t seed) {
     auto expected = runs({{2, 80}, {1, 60}});
@@ -297,6 +308,7 @@ int main(int argc, char **argv) {
   const uint64_t slow_seeds = argc > 1 ? std::stoull(argv[1]) : 5;
   studies_under_way_keep_their_lists_and_audits();
   a_study_phase_can_come_before_a_test_phase();
+  phases_can_limit_their_lags(slow_seeds);
   phases_can_have_an_opener();
   any_design_in_phases_is_accepted();
   rests_break_no_preferred_rule(slow_seeds);
