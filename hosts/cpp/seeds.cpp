@@ -164,8 +164,8 @@ static Design phased_design(uint64_t seed) {
   return design;
 }
 
-static void any_design_in_phases_is_accepted() {
-  for_seeds(40, [](uint64_t seed) { orders(phased_design(seed), 2); });
+static void any_design_in_phases_is_accepted(uint64_t seeds) {
+  for_seeds(seeds, [](uint64_t seed) { orders(phased_design(seed), 2); });
 }
 
 // Every list has just one right order, which the rests mustn't hide.
@@ -214,8 +214,8 @@ static Design tight_design(uint64_t seed) {
   return design;
 }
 
-static void rules_that_are_kept_if_required_are_kept_if_preferred() {
-  for_seeds(40, [](uint64_t seed) {
+static void rules_that_are_kept_if_required_are_kept_if_preferred(uint64_t seeds) {
+  for_seeds(seeds, [](uint64_t seed) {
     Design design = seed % 2 ? tight_design(seed) : phased_design(seed);
     if (refusal(design) != "") return;
 
@@ -260,8 +260,8 @@ static Design blocked_design(uint64_t seed) {
   return design;
 }
 
-static void any_lags_that_fit_into_blocks_are_accepted() {
-  for_seeds(40, [](uint64_t seed) { orders(blocked_design(seed), 2); });
+static void any_lags_that_fit_into_blocks_are_accepted(uint64_t seeds) {
+  for_seeds(seeds, [](uint64_t seed) { orders(blocked_design(seed), 2); });
 }
 
 // Returns the position of the rule that a refusal names, or -1 if it names none.
@@ -310,11 +310,11 @@ int main(int argc, char **argv) {
   a_study_phase_can_come_before_a_test_phase();
   phases_can_limit_their_lags(slow_seeds);
   phases_can_have_an_opener();
-  any_design_in_phases_is_accepted();
+  any_design_in_phases_is_accepted(4 * slow_seeds);
   rests_break_no_preferred_rule(slow_seeds);
-  rules_that_are_kept_if_required_are_kept_if_preferred();
+  rules_that_are_kept_if_required_are_kept_if_preferred(4 * slow_seeds);
   narrow_lags_are_accepted_with_any_seed();
-  any_lags_that_fit_into_blocks_are_accepted();
+  any_lags_that_fit_into_blocks_are_accepted(4 * slow_seeds);
   a_refusal_names_the_impossible_rule_with_any_seed(slow_seeds);
   a_design_is_accepted_up_to_the_rule_that_is_blamed(2 * slow_seeds);
 }
