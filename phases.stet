@@ -93,12 +93,12 @@ fn number_phases(design: Design, layout: Layout, edit rng: random.Rng) -> List<I
 
   var phases: List<Int?> = List.filled(design.conditions.size, none), number = 0
   while not left.is_empty() {
-    // Those that wait for the fewest others go next, so a circle of gaps is cut somewhere. A repeat
-    // waits for its source. Gaps in both directions don't say which condition is first.
+    // Those that wait for the fewest others go next, so a circle of gaps is cut somewhere. Gaps in
+    // both directions don't say which condition is first, unless one is the other's source.
     waits = left.map(one => {
       left.count(other => {
-        design.repeat_of(one)?.source == other
-          or (gaps.has((one, other)) and not gaps.has((other, one)))
+        is_source = design.repeat_of(one)?.source == other
+        gaps.has((one, other)) and (is_source or not gaps.has((other, one)))
       })
     })
 

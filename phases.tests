@@ -50,6 +50,16 @@ test "a repeat comes in a later phase than its source if its lags reach that far
   expect conditions_of(order) == expected and Pairing.new(design, order).strays.is_empty()
 }
 
+test "a repeat only waits for its source if a gap keeps them apart" (seed: u64) {
+  design = with_repeat(design_of([2, 2], seed), 0, 2, 0)
+  both_ways = Design { ..design, rules: [gap(0, 2, 1), gap(2, 0, 1)] }
+  var rng = random.new(seed)
+  expect number_phases(both_ways, :mixed, edit rng) == [0, none, 1]
+
+  after_others = Design { ..design, rules: [gap(0, 1, 1), gap(2, 1, 1)] }
+  expect number_phases(after_others, :mixed, edit rng) == [1, 0, 1]
+}
+
 test "gaps that go in a circle still give an order" {
   design = Design { ..design_of([2, 2, 2]), rules: [gap(0, 1, 1), gap(1, 2, 1), gap(2, 0, 1)] }
   expect woven(design, each(Layout.all)).chunks_by(one => one.condition).size == 3
