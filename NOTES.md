@@ -1,9 +1,11 @@
 # Notes
 
 ## Open questions
-The lab's answers to the earlier ones are under "Settled with the lab". A different answer here changes the lists that a seed gives.
+The lab's answers to the earlier ones are under "Settled with the lab". A different answer to the first two changes the lists that a seed gives.
 
-- **With an opener, how should the other pairs share a forbidden pair's part?** Here they allow for the trials that a rule keeps from ending a block, because the next opening trial or their own is too close. Such a condition begins more pairs than its plain proportion. Otherwise an ordinary design with rests and a `gap` on its opener could have no balanced list, against rule 6.
+- **Should pauses be reshuffled in designs with no short condition too?** Studies under way keep them, so here they aren't. If a condition's trials don't divide by the pauses, its extra ones can keep in step with the pictures. With 4 trials, 3 pauses and 12 pictures, each picture gets every pause, but one of them half of the time.
+- **May a first list with a breach take more than three times as long as it used to?** Rule 9 needs the whole search for the design with its rules required, and here rule 9 wins. Where preferred rules each fit but can't be kept together, a study of one participant has taken up to 5 times as long, such as 5 seconds for 1. Later participants don't pay again.
+- **Does rule 10 cover a malformed rule too?** Here it doesn't. One with an unknown condition, say, is named before any search, so the design may still be refused without it.
 
 ## Rules that must always hold
 1. Each participant gets exactly the number of trials that I asked for in every condition.
@@ -14,6 +16,9 @@ The lab's answers to the earlier ones are under "Settled with the lab". A differ
 6. A pair of conditions that's one or more off its fair share is always flagged, and an ordinary design's lists have none. Its group drifts no further than README.md says.
 7. Every trial of a repeat shows a picture that the participant has seen exactly once before, in its source, at a lag that I allowed.
 8. If I name an opener, every block of every list that I'm handed begins with it.
+9. If a design is accepted with all its rules required, then making any of them preferred gives no breach under the same seed.
+10. If an error names a rule that the search couldn't keep, then removing that rule and all later ones gives a design that's accepted under the same seed.
+11. With enough participants, each picture gets every pause that I listed.
 
 An ordinary design has 2 to 6 conditions of 2 to 100 trials each, no repeats, and rests no oftener than every 10 trials. It may have an opener. Its rules, if it has any, leave slack: a `max_run` of 3 or 4 on a condition with at most a third of the trials, or a `gap` of 1 or 2 from itself on one with at most a fifth. The fixed designs that the tests expect to be balanced count too.
 
@@ -29,6 +34,7 @@ An ordinary design has 2 to 6 conditions of 2 to 100 trials each, no repeats, an
 - A preferred rule that forbids a pair makes its ideal 0, as a required one does.
 - If preferred rules can't all be kept, the search minimizes the trials by which they fall short, and not the number of breaches. So a preferred `picture_gap` that's far too long pushes its condition to both ends of the list.
 - Very wide limits, or no greatest lag, don't give every lag the same chance. The search starts from lags within a quarter of the list of the least, since longer ones crowd the old trials into the end.
+- A design that's refused for its lags may be accepted with a gap added, since gaps tell the search where to start.
 - If the rules allow only a few orders, participants may get the same order of conditions.
 
 ### Settled with the lab
@@ -38,6 +44,7 @@ A different answer to any of these would change the lists that a seed gives.
 - Balance doesn't give way when it makes a list predictable.
 - Nor does it give way so that lags can vary. If every picture comes back at lags of 0 to 1, and there are no other conditions, the list is new, new, old, old throughout, and every lag is 1.
 - The ideals allow only for forbidden pairs, so under tight rules or lags the best possible list can be `uneven`. With no slack they're also approximate and slow to fit: a pair whose ideal tends to 0 gets about 0.0001.
+- With an opener, the pairs that share a forbidden pair's part allow for the trials that a rule keeps from ending a block, because the next opening trial or their own is too close. Such a condition begins more pairs than its plain proportion.
 - Conditions with fewer trials than there are pauses get different ones, so their mean pauses differ in one list and even out over the group.
 - Spacing rules and lags reach across a rest, which doesn't count as a trial.
 - The trial after a rest doesn't "follow" the one before it, so that pair is left out of the balance. No warm-up trial is added.

@@ -43,7 +43,7 @@ Conditions, pictures, rules, trials and participants are all numbered from 0. To
 - **Pictures** rotate among the conditions that share their pool. Nobody sees one in two conditions, apart from a source and its repeat. A pool may have spares, which rotate in too.
 - **Rests** come after each block of `every` trials, apart from the last.
 - **An opener,** if you name one, is a condition that every block begins with.
-- **Pauses** come before each trial. Each condition gets every entry of `pauses_ms` equally often, to within one. Conditions of the same size get the same pauses, unless they have fewer trials than there are entries. Then they share the entries evenly between them.
+- **Pauses** come before each trial. Each condition gets every entry of `pauses_ms` equally often, to within one. Conditions of the same size get the same pauses, unless they have fewer trials than there are entries. Then they share the entries evenly between them. Which picture gets which is drawn at random, so a large group gives each picture every pause. That's about equally often, unless no condition is that short and one's trials don't divide by the entries. Then a picture may keep getting the extra ones.
 - **Rules** are required unless you wrap them in `preferred`:
 
 | Rule | Meaning |
@@ -51,6 +51,10 @@ Conditions, pictures, rules, trials and participants are all numbered from 0. To
 | `max_run(c, n)` | At most n trials of condition c come in a row. |
 | `gap(a, b, n)` | At least n trials come between a trial of a and any later one of b, which may be the same condition. |
 | `picture_gap(c, n)` | At least n trials come between two showings of one of c's pictures. |
+
+Gaps can put **one phase before another.** With `gap(test, study, 1)` and no other conditions, every study trial comes before every test trial. For lures in the test phase, add `gap(lure, study, 1)`.
+
+If a design is accepted with all of its rules required, making any of them preferred gives no breach under the same seed.
 
 ## A recognition study
 A **repeat** is a condition whose trials show pictures that the participant saw earlier in its **source**. A **lag** is the number of trials between the two showings, so 0 is back to back. Here 40 of 120 pictures come back soon, 40 come back late, and 40 are shown once:
@@ -141,9 +145,14 @@ With an opener, the opening trials are set aside first. The pairs that they begi
 
 **A balanced list can be predictable,** and the audit won't say so, since it only counts pairs. Two equal conditions that each have a `max_run` of 2 can only balance as AABBAABB, with a rare exception. A `max_run` of 3 leaves room for chance.
 
-The order comes from a search, which can miss an answer when the lags or rules leave almost no slack. If it can't keep the lags and required rules, you get no lists, and an error that names the first repeat or rule that it can't keep along with those before it. The repeats count first, in the order of their conditions. If it can't reach balance, you get valid lists with `uneven` pairs, so **read the audit before you run anyone.**
+The order comes from a search. If it can't keep the lags and required rules, you get no lists, and an error that names a repeat or rule that it can't keep along with those before it. The repeats count first, in the order of their conditions. Without the named rule and all later ones, the design is accepted under the same seed. If it can't reach balance, you get valid lists with `uneven` pairs, so **read the audit before you run anyone.**
 
-When the rules leave slack, a list takes milliseconds, and one of 100,000 trials up to a couple of seconds. Without slack, the time grows much faster than the list. Two equal conditions that each have a `max_run` of 2 take half a second for 1,000 trials, and 17 seconds for 10,000. A `picture_gap` of 400 in 800 trials takes about 25 seconds to refuse, and rests or further rules make a refusal take two or three times as long.
+**The search doesn't find every order, so if it refuses a design, another seed may help.** It tries shuffles, an even spread, and at most 16 starts in phases, or as few as 2 in a list of over 1,200 trials. From each it gives up when its moves stop helping. It's likeliest to miss an order when there's almost no slack:
+- Every picture comes back at one to three neighboring lags, and the trials don't divide into blocks of those lengths. Rules on top of such lags can get half of the seeds refused.
+- Gaps forbid most pairs, and a condition has to come in two separate phases.
+- Gaps go both ways between two phases, with just enough other trials to come between them.
+
+When the rules leave slack, a list takes milliseconds, and one of 100,000 trials up to a couple of seconds. Without slack, the time grows much faster than the list. Two equal conditions that each have a `max_run` of 2 take half a second for 1,000 trials, and 17 seconds for 10,000. A `picture_gap` of 400 in 800 trials takes about 25 seconds to refuse, and rests or further rules make a refusal take two or three times as long. Phases are tried last, so they can make the first list as slow as a refusal: half a second for 300 trials, and about 10 seconds for 3,000. If a preferred rule can't be kept, the first list may take that much longer too.
 
 With repeats, 100,000 trials at lags of 5 to 15 take under a second. Long lags are slow if every picture comes back and there are no other conditions: 4,000 trials at lags of 200 to 400 take half a minute, and a least lag of 500 in 1,000 trials takes 12 seconds to refuse. Pictures that are shown once, or wider limits, also make balance easier to reach.
 
@@ -164,13 +173,15 @@ With repeats, 100,000 trials at lags of 5 to 15 take under a second. Long lags a
 - A pair whose `count` is one or more off its `ideal` is always itemized as `uneven`. Every pair's `fit` is right, and `imbalances` has just the pairs that aren't `closest`.
 - All participants have the same ideals, and the group's are their sum, apart from a rounding of up to a millionth each. That those ideals are the fair ones is only tested.
 
-**Where the proofs stop.** They don't cover the C++ header, or show that a call finishes. Nor do they show that the search finds the best list, or any: a workable design can be refused, and a breach or an `uneven` pair may have been avoidable. REVIEWS.md has examples. A call that runs out of memory, or that one of the library's checks for its own bugs stops, throws Error and gives no lists, even if a smaller study worked.
+**Where the proofs stop.** They don't cover the C++ header, or show that a call finishes. Nor do they show that the search finds the best list, or any: a workable design can be refused, and a breach or an `uneven` pair may have been avoidable. A call that runs out of memory, or that one of the library's checks for its own bugs stops, throws Error and gives no lists, even if a smaller study worked.
 
 **Only tested:**
 - That the search finds a valid and balanced order, with and without an opener. It's compared with every possible order for generated designs of up to 7 trials, and tried on 200 ordinary designs.
 - That participants get different orders. If the search fails a later participant, they get the previous one's order of conditions and lags, with their own pictures and pauses, and the audit doesn't say so.
 - That a workable design with repeats is accepted, against every possible order for generated designs of up to 9 trials, with and without an opener. Their balance, and that their lags vary, are tested on fixed designs.
 - That adding rests never gets a design with no opener refused, and which repeat or rule a refusal names.
+- That designs in phases and lags that fit into blocks are accepted, that rules which are kept if required are kept if preferred, and that a design is accepted up to the rule that's named. Each is tried on 10 to 80 generated designs.
+- That each picture gets every pause in a large group, for generated designs of up to 24 trials.
 - How far a group drifts. Those 200 stay less than 2 off at every size up to 48 participants, and five fixed designs are followed to 500 or 1,000. Two to four equal conditions with no rules, rests or opener stay less than 1 off, if each one's trials are a multiple of the number of conditions. Nine or ten of them can reach 1.
 - The ideals, how evenly pictures rotate and come back and their `cycle`, the rests' lengths, pauses and mean pauses, and which designs are refused as malformed.
 - The C++ header. Its tests hold the lists against the rules, lags, pools and showings that the caller wrote.
@@ -181,7 +192,7 @@ With repeats, 100,000 trials at lags of 5 to 15 take under a second. Long lags a
 | trialorders.stet, proved.stet | `build`, and what it promises |
 | design.stet, spacing.stet, trial.stet | The request, the rules and their check, and a list's items |
 | search.stet, moves.stet, strain.stet, skew.stet | The search, its moves, and how it scores rules and balance |
-| pairing.stet, weave.stet | How the search pairs repeats with first showings, and the orders that it starts from, which have any opener in place |
+| pairing.stet, weave.stet, phases.stet | How the search pairs repeats with first showings, and the orders that it starts from, which have any opener in place |
 | lags.stet | The check and audit of lags |
 | shares.stet, balance.stet | The ideal counts, and the audit of pairs |
 | pictures.stet, timing.stet | Picture rotation and its check, rests and pauses |
@@ -190,3 +201,4 @@ With repeats, 100,000 trials at lags of 5 to 15 take under a second. Long lags a
 | tests/repeats.tests | Studies with repeats, and their refusals |
 | tests/openers.tests | Studies with an opener |
 | hosts/cpp/ | The C++ header, the small caller and the C++ tests, which test/hosts.sh runs along with the examples above |
+| hosts/cpp/seeds.cpp | Designs with little slack under many seeds, which test/seeds.sh runs, and slow/seeds.sh with more |

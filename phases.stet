@@ -22,8 +22,8 @@ const shuffled_trials = 400_000
 // Whether the design has a gap or a lag that phases could help to keep.
 pub fn could_help(design: Design) -> Bool { design.has_repeats() or not gaps_of(design).is_empty() }
 
-// Like `weave`, but first sorts the items into phases. Each keeps their order, unless lags
-// only fit in another.
+// Like `weave`, but first sorts the items into phases. They keep their order within each, unless
+// the lags fit better in a shuffle.
 pub fn weave_phases(
   design: Design,
   items: [Stimulus],
