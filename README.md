@@ -180,7 +180,7 @@ With repeats, 100,000 trials at lags of 5 to 15 take under a second. Long lags a
 - That participants get different orders. If the search fails a later participant, they get the previous one's order of conditions and lags, with their own pictures and pauses, and the audit doesn't say so.
 - That a workable design with repeats is accepted, against every possible order for generated designs of up to 9 trials, with and without an opener. Their balance, and that their lags vary, are tested on fixed designs.
 - That adding rests never gets a design with no opener refused, and which repeat or rule a refusal names.
-- That designs in phases and lags that fit into blocks are accepted, that rules which are kept if required are kept if preferred, and that a design is accepted up to the rule that's named. Each is tried on 10 to 80 generated designs.
+- That designs in phases and lags that fit into blocks are accepted, that rules which are kept if required are kept if preferred, and that a design is accepted up to the rule that's named. Each is tried on 40 or 80 generated designs by slow/seeds.sh, and on a few by the gate.
 - That each picture gets every pause in a large group, for generated designs of up to 24 trials.
 - How far a group drifts. Those 200 stay less than 2 off at every size up to 48 participants, and five fixed designs are followed to 500 or 1,000. Two to four equal conditions with no rules, rests or opener stay less than 1 off, if each one's trials are a multiple of the number of conditions. Nine or ten of them can reach 1.
 - The ideals, how evenly pictures rotate and come back and their `cycle`, the rests' lengths, pauses and mean pauses, and which designs are refused as malformed.

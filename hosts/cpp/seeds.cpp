@@ -305,7 +305,7 @@ static void a_design_is_accepted_up_to_the_rule_that_is_blamed(uint64_t seeds) {
 }
 
 int main(int argc, char **argv) {
-  const uint64_t slow_seeds = argc > 1 ? std::stoull(argv[1]) : 5;
+  const uint64_t slow_seeds = argc > 1 ? std::stoull(argv[1]) : 3;
   studies_under_way_keep_their_lists_and_audits();
   a_study_phase_can_come_before_a_test_phase();
   phases_can_limit_their_lags(slow_seeds);
