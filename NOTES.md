@@ -1,12 +1,5 @@
 # Notes
 
-## Open questions
-The lab's answers to the earlier ones are under "Settled with the lab". A different answer to the first two changes the lists that a seed gives.
-
-- **Should pauses be reshuffled in designs with no short condition too?** Studies under way keep them, so here they aren't. If a condition's trials don't divide by the pauses, its extra ones can keep in step with the pictures. With 4 trials, 3 pauses and 12 pictures, each picture gets every pause, but one of them half of the time.
-- **May a first list with a breach take more than three times as long as it used to?** Rule 9 needs the whole search for the design with its rules required, and here rule 9 wins. Where preferred rules each fit but can't be kept together, a study of one participant has taken up to 5 times as long, such as 5 seconds for 1. Later participants don't pay again.
-- **Does rule 10 cover a malformed rule too?** Here it doesn't. One with an unknown condition, say, is named before any search, so the design may still be refused without it.
-
 ## Rules that must always hold
 1. Each participant gets exactly the number of trials that I asked for in every condition.
 2. I'm never handed a list that breaks a required spacing rule.

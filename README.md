@@ -43,7 +43,7 @@ Conditions, pictures, rules, trials and participants are all numbered from 0. To
 - **Pictures** rotate among the conditions that share their pool. Nobody sees one in two conditions, apart from a source and its repeat. A pool may have spares, which rotate in too.
 - **Rests** come after each block of `every` trials, apart from the last.
 - **An opener,** if you name one, is a condition that every block begins with.
-- **Pauses** come before each trial. Each condition gets every entry of `pauses_ms` equally often, to within one. Conditions of the same size get the same pauses, unless they have fewer trials than there are entries. Then they share the entries evenly between them. Which picture gets which is drawn at random, so a large group gives each picture every pause. That's about equally often, unless no condition is that short and one's trials don't divide by the entries. Then a picture may keep getting the extra ones.
+- **Pauses** come before each trial. Each condition gets every entry of `pauses_ms` equally often, to within one. Conditions of the same size get the same pauses, unless they have fewer trials than there are entries. Then they share the entries evenly between them. Which picture gets which is drawn at random, so a large group gives each picture every pause. That's about equally often, unless no condition is that short and one's trials don't divide by the entries. Then the pauses aren't reshuffled, and a picture may keep getting the extra ones.
 - **Rules** are required unless you wrap them in `preferred`:
 
 | Rule | Meaning |
@@ -145,14 +145,14 @@ With an opener, the opening trials are set aside first. The pairs that they begi
 
 **A balanced list can be predictable,** and the audit won't say so, since it only counts pairs. Two equal conditions that each have a `max_run` of 2 can only balance as AABBAABB, with a rare exception. A `max_run` of 3 leaves room for chance.
 
-The order comes from a search. If it can't keep the lags and required rules, you get no lists, and an error that names a repeat or rule that it can't keep along with those before it. The repeats count first, in the order of their conditions. Without the named rule and all later ones, the design is accepted under the same seed. If it can't reach balance, you get valid lists with `uneven` pairs, so **read the audit before you run anyone.**
+The order comes from a search. If it can't keep the lags and required rules, you get no lists, and an error that names a repeat or rule that it can't keep along with those before it. The repeats count first, in the order of their conditions. Without the named rule and all later ones, the design is accepted under the same seed. That doesn't cover a malformed rule, which is named before any search. If it can't reach balance, you get valid lists with `uneven` pairs, so **read the audit before you run anyone.**
 
 **The search doesn't find every order, so if it refuses a design, another seed may help.** It tries shuffles, an even spread, and at most 16 starts in phases, or as few as 2 in a list of over 1,200 trials. From each it gives up when its moves stop helping. It's likeliest to miss an order when there's almost no slack:
 - Every picture comes back at one to three neighboring lags, and the trials don't divide into blocks of those lengths. Rules on top of such lags can get half of the seeds refused.
 - Gaps forbid most pairs, and a condition has to come in two separate phases.
 - Gaps go both ways between two phases, with just enough other trials to come between them.
 
-When the rules leave slack, a list takes milliseconds, and one of 100,000 trials up to a couple of seconds. Without slack, the time grows much faster than the list. Two equal conditions that each have a `max_run` of 2 take half a second for 1,000 trials, and 17 seconds for 10,000. A `picture_gap` of 400 in 800 trials takes about 25 seconds to refuse, and rests or further rules make a refusal take two or three times as long. Phases are tried last, so they can make the first list as slow as a refusal: half a second for 300 trials, and about 10 seconds for 3,000. If a preferred rule can't be kept, the first list may take that much longer too.
+When the rules leave slack, a list takes milliseconds, and one of 100,000 trials up to a couple of seconds. Without slack, the time grows much faster than the list. Two equal conditions that each have a `max_run` of 2 take half a second for 1,000 trials, and 17 seconds for 10,000. A `picture_gap` of 400 in 800 trials takes about 25 seconds to refuse, and rests or further rules make a refusal take two or three times as long. Phases are tried last, so they can make the first list as slow as a refusal: half a second for 300 trials, and about 10 seconds for 3,000. If a preferred rule can't be kept, the first list may take that much longer too, since it gets the whole search that it would get if every rule were required.
 
 With repeats, 100,000 trials at lags of 5 to 15 take under a second. Long lags are slow if every picture comes back and there are no other conditions: 4,000 trials at lags of 200 to 400 take half a minute, and a least lag of 500 in 1,000 trials takes 12 seconds to refuse. Pictures that are shown once, or wider limits, also make balance easier to reach.
 
