@@ -93,6 +93,51 @@ static void studies_under_way_keep_their_lists_and_audits() {
   EXPECT(fingerprint(Study(paused, 24)) == 6036604509119826921u);
 }
 
+// Returns one field of each of a participant's trials.
+template <class Field>
+static std::vector<int64_t> column(const trialorders_Participant &participant, Field trialorders_Trial::*field) {
+  std::vector<int64_t> values;
+  for (const auto &trial : items(participant.trials)) values.push_back(trial.*field);
+  return values;
+}
+
+// Returns a participant's order, with one of these letters for each condition.
+static std::string spelled(const trialorders_Participant &participant, const std::string &letters) {
+  std::string order;
+  for (const auto &trial : items(participant.trials)) order += letters.at(trial.condition);
+  return order;
+}
+
+static void reshuffled_pauses_are_unchanged() {
+  Design design = with_seed(plain({1, 1, 1, 1, 1, 1}), 7);
+  design.pauses_ms = {1, 2, 3};
+  Study study(design, 4);
+  using Numbers = std::vector<int64_t>;
+  auto expect_list = [&](int number, Numbers conditions, Numbers pictures, Numbers pauses) {
+    const auto &participant = study.participants()[number];
+    EXPECT(column(participant, &trialorders_Trial::condition) == conditions);
+    EXPECT(column(participant, &trialorders_Trial::picture) == pictures);
+    EXPECT(column(participant, &trialorders_Trial::pause_ms) == pauses);
+  };
+  expect_list(0, {0, 3, 1, 2, 5, 4}, {0, 3, 5, 2, 4, 1}, {3, 2, 3, 2, 1, 1});
+  expect_list(3, {4, 3, 0, 1, 5, 2}, {5, 0, 3, 1, 2, 4}, {3, 1, 2, 1, 3, 2});
+}
+
+static void orders_with_interlocking_lags_are_unchanged() {
+  Study study(with_seed(interlocking_lags(), 7), 2);
+  EXPECT(spelled(study.participants()[0], "AaBb") == "AAAAAaaaaaAAAABaaaaAbAAAaBaaaAAbABaaBaAbAAbaAaaAAaBBaabb");
+  EXPECT(spelled(study.participants()[1], "AaBb") == "AAAABaaaaAbAABaBaaAbAbAaAaAaAaAaAaBaAaAAbaAaaABaAAaBbaab");
+}
+
+static void orders_in_preferred_phases_are_unchanged() {
+  Study study(with_seed(plain({60, 30, 30}, {preferred(gap(1, 0, 1)), preferred(gap(2, 0, 1))}, 12), 7), 2);
+  const std::string first(60, 's');
+  auto lists = study.participants();
+  EXPECT(spelled(lists[0], "stl") == first + "ttlltltttttlllltllttltlllttttlllltllttltttlltllttltltttllllt");
+  EXPECT(spelled(lists[1], "stl") == first + "tlltlllltlttttllllttllttltltlttttttlltlltttltllllttttltllllt");
+  for (const auto &participant : lists) EXPECT(participant.breaches.size == 0);
+}
+
 static void a_study_phase_can_come_before_a_test_phase() {
   for_seeds(20, [](uint64_t seed) {
     orders(with_seed(study_then_test(), seed));
@@ -307,6 +352,9 @@ static void a_design_is_accepted_up_to_the_rule_that_is_blamed(uint64_t seeds) {
 int main(int argc, char **argv) {
   const uint64_t slow_seeds = argc > 1 ? std::stoull(argv[1]) : 3;
   studies_under_way_keep_their_lists_and_audits();
+  reshuffled_pauses_are_unchanged();
+  orders_with_interlocking_lags_are_unchanged();
+  orders_in_preferred_phases_are_unchanged();
   a_study_phase_can_come_before_a_test_phase();
   phases_can_limit_their_lags(slow_seeds);
   phases_can_have_an_opener();
