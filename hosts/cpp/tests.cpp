@@ -54,6 +54,38 @@ static void rests_and_pauses_are_inserted() {
   EXPECT(paused_ms == 60 * 1000);
 }
 
+static void a_pause_that_is_listed_twice_comes_twice_as_often() {
+  Design design = design_of({6, 6});
+  design.pauses_ms = {1000, 1000, 4000};
+  design.seed = 7;
+  Study study(design, 3);
+  for (const auto &participant : study.participants()) {
+    std::vector<std::multiset<int64_t>> pauses(2);
+    for (const auto &trial : items(participant.trials)) pauses.at(trial.condition).insert(trial.pause_ms);
+    for (const auto &own : pauses) EXPECT(own.count(1000) == 4 && own.count(4000) == 2);
+    for (const auto &tally : items(participant.tallies)) EXPECT(tally.mean_pause_ms == 2000);
+  }
+}
+
+static void a_rest_of_no_time_splits_a_pair_but_not_a_run() {
+  Design design = design_of({4});
+  design.rules = {preferred(max_run(0, 2))};
+  design.rests = Rests{.every = 2, .ms = 0};
+  design.seed = 7;
+  Study study(design, 1);
+  const auto &participant = study.participants()[0];
+  auto trials = items(participant.trials);
+  for (int at = 0; at < 4; at++) EXPECT(trials[at].rest_ms.is_some == (at == 2));
+  EXPECT(trials[2].rest_ms.value == 0);
+
+  auto breaches = items(participant.breaches);
+  EXPECT(breaches.size() == 2);
+  for (int i : {0, 1}) EXPECT(breaches[i].rule == 0 && breaches[i].trial == 2 + i);
+
+  auto pairs = items(participant.balance.pairs);
+  EXPECT(pairs.size() == 1 && pairs[0].count == 2 && pairs[0].ideal == 2);
+}
+
 // A rule as the caller means it. Lists are judged by these numbers, and never by reading back a
 // Rule, which would share any slip that the header made in filling it.
 struct Intent {
@@ -182,6 +214,42 @@ static void bad_input_throws_and_the_program_goes_on() {
   EXPECT(refusal(design_of({4}), int64_t{1} << 50) == "there isn't enough memory for the study");
   EXPECT(refusal({.conditions = {{"not UTF-8 \xff", 1}}, .pictures = {{"a"}}}) != "");
   EXPECT(refusal(design_of({4})) == "");
+}
+
+static void a_malformed_rule_is_named_before_any_search() {
+  Design design = design_of({3});
+  design.rules = {max_run(0, 2)};
+  design.seed = 7;
+  EXPECT(Study(design, 0).participants().empty());
+  EXPECT(refusal(design, 1).starts_with("found no order for participant 0 that keeps rules[0] "));
+
+  design.rules.push_back(max_run(5, 1));
+  for (int participants : {0, 1}) {
+    EXPECT(refusal(design, participants) == "rules[1] has to name existing conditions, and at least one trial");
+  }
+}
+
+static void each_mistake_in_a_design_has_its_own_error() {
+  auto refusal_after = [](auto change) {
+    Design design{.conditions = {{"A", 4, "p"}}, .pictures = {{"w", "p"}, {"x", "p"}, {"y", "p"}, {"z", "p"}}, .seed = 7};
+    change(design);
+    return refusal(design);
+  };
+  EXPECT(refusal_after([](Design &) {}) == "");
+  EXPECT(refusal_after([](Design &design) { design.conditions.push_back({"A", 4, "p"}); }) ==
+         "two conditions are named \"A\"");
+  EXPECT(refusal_after([](Design &design) { design.pictures[0].name = "x"; }) == "two pictures are named \"x\"");
+  EXPECT(refusal_after([](Design &design) { design.conditions[0].showings = 3; }) ==
+         "the showings of \"A\" must be positive, and divide its trials");
+  EXPECT(refusal_after([](Design &design) { design.pictures.push_back({"v", "q"}); }) ==
+         "no condition uses the pictures in pool \"q\"");
+  EXPECT(refusal_after([](Design &design) {
+           design.conditions[0].trials = 1;
+           design.pictures.clear();
+         }) == "pool \"p\" needs 1 picture, and has 0");
+  EXPECT(refusal_after([](Design &design) { design.rests = Rests{.every = 0, .ms = 1000}; }) ==
+         "there has to be at least one trial between rests");
+  EXPECT(refusal_after([](Design &design) { design.pauses_ms = {-1}; }) == "a rest or a pause has a negative length");
 }
 
 static void a_study_outlives_its_design_and_can_be_moved() {
@@ -506,12 +574,16 @@ int main() {
   more_participants_leave_earlier_lists_alone();
   pictures_rotate_through_the_conditions();
   rests_and_pauses_are_inserted();
+  a_pause_that_is_listed_twice_comes_twice_as_often();
+  a_rest_of_no_time_splits_a_pair_but_not_a_run();
   lists_keep_just_the_rules_that_the_caller_wrote();
   each_kind_of_rule_is_required_unless_it_is_preferred();
   pictures_follow_the_pools_and_showings_that_the_caller_wrote();
   every_bit_of_the_seed_matters();
   an_impossible_rule_is_refused_or_itemized();
   bad_input_throws_and_the_program_goes_on();
+  a_malformed_rule_is_named_before_any_search();
+  each_mistake_in_a_design_has_its_own_error();
   a_study_outlives_its_design_and_can_be_moved();
   threads_can_build_at_the_same_time();
   large_studies_are_balanced();
