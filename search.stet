@@ -78,11 +78,56 @@ const stirs = 100
 // The starts in phases are as many as fit in this many trials, from one to eight of each layout.
 const phased_trials = 2400
 
+type Method = usual | without_rests | in_phases
+
+// The attempts to find a valid order. Each method has a strict attempt too, which gives any
+// preferred rules the chance that they'd have if they were required. A design is hard if it has no
+// valid order by the time it gets to a row that `means_hard`.
+//
+// All of them start from the same random numbers, so whether one succeeds doesn't depend on which
+// came before it. That's why `find_order`, which goes down the rows, accepts the same designs as
+// `order_if_accepted`, which goes by `speed_rank`. Rules 9 and 10 in NOTES.md need them to agree.
+//
+// Studies under way depend on the orders that their seeds give, so a new attempt has to come last
+// in both.
+table Attempt          | method: Method | is_strict: Bool | means_hard: Bool | speed_rank: Int {
+  usual                | :usual         | false           | false            | 3
+  without_rests        | :without_rests | false           | false            | 2
+  strict_in_phases     | :in_phases     | true            | true             | 4
+  strict_without_rests | :without_rests | true            | true             | 5
+  strict_usual         | :usual         | true            | true             | 6
+  in_phases            | :in_phases     | false           | true             | 1
+}
+
+const fallbacks: List<Attempt> = Attempt.all.filter(attempt => attempt is not :usual)
+const quickest_first: List<Attempt> = Attempt.all.sorted_by(attempt => attempt.speed_rank)
+
+// Returns a valid order if this attempt finds one, with no thought for balance.
+fn Attempt.valid_order(self, design: Design, rng: random.Rng) -> List<Stimulus>? {
+  if not @is_strict { return @method.valid_order(design, rng) }
+  if design.rules.all(rule => rule.strength is :required) { return none }
+  @method.valid_order(all_required(design), rng)
+}
+
+// Only a first list gets the strict attempts, since the later ones can build on its order.
+fn Attempt.is_needed(self, best: Search, is_first: Bool) -> Bool {
+  if @is_strict { is_first and not best.keeps_all() } else { not best.is_valid() }
+}
+
+fn Method.valid_order(self, design: Design, rng: random.Rng) -> List<Stimulus>? {
+  if design.rules.any(rule => rule.strength is :required and is_too_crowded(design, rule.spacing)) {
+    return none
+  }
+
+  match self {
+    :usual => order_from_usual_starts(design, rng)
+    :without_rests => order_without_rests(design, rng)
+    :in_phases => order_in_phases(design, rng)
+  }
+}
+
 // Returns the best order that it finds, which may still break a lag or a rule. `previous` is what
 // the participant before got, and has no order for the first.
-//
-// Studies under way depend on the orders that their seeds give. So a new way to search has to come
-// last, and only be tried for an order that breaks something.
 pub fn find_order(
   design: Design,
   targets: Targets,
@@ -93,27 +138,30 @@ pub fn find_order(
   aim = Aim { is_validity_enough: false, scales }
   rng_at_start = copy rng
   if previous.is_hard {
-    start = try_phases(all_required(design), rng_at_start) else previous.order
+    start = order_in_phases(all_required(design), rng_at_start) else previous.order
     return Found { order: build_on(design, aim, start, edit rng).finish(design), is_hard: true }
   }
 
-  var best = try_each_start(design, aim, previous.order, edit rng)
-  if not best.is_valid() and try_without_rests(design, rng_at_start) is some(start) {
-    best = build_on(design, aim, start, edit rng)
-  }
+  // The usual attempt balances as it goes. A fallback only gives a valid order, to build on.
+  var best = best_of_usual_starts(design, aim, previous.order, edit rng), is_hard = false
+  for attempt in fallbacks {
+    if attempt.means_hard and not best.is_valid() { is_hard = true }
+    if not attempt.is_needed(best, is_first: previous.order.is_empty()) { continue }
 
-  // If this helps the first participant, the later ones can build on their order.
-  is_hard = not best.is_valid()
-  is_first = previous.order.is_empty()
-  if is_first and not best.keeps_all() and try_as_required(design, rng_at_start) is some(start) {
-    best = build_on(design, aim, start, edit rng)
-  }
-
-  if not best.is_valid() and try_phases(design, rng_at_start) is some(start) {
+    start = attempt.valid_order(design, rng_at_start) else continue
     best = build_on(design, aim, start, edit rng)
   }
 
   Found { order: best.finish(design), is_hard }
+}
+
+// Returns a valid order just when `find_order` would for a first participant, but takes less time.
+fn order_if_accepted(design: Design, rng: random.Rng) -> List<Stimulus>? {
+  for attempt in quickest_first {
+    if attempt.valid_order(design, rng) is some(order) { return order }
+  }
+
+  none
 }
 
 fn build_on(design: Design, aim: Aim, take start: List<Stimulus>, edit rng: random.Rng) -> Search {
@@ -172,27 +220,6 @@ pub fn find_obstacle(design: Design, rng: random.Rng) -> Obstacle {
   :repeat(last_repeat else panic("with no repeats or required rules, any order is valid"))
 }
 
-// Returns a valid order just when `find_order` would for a first participant, but takes less time.
-fn order_if_accepted(design: Design, rng: random.Rng) -> List<Stimulus>? {
-  try_every_way(design, rng) else try_as_required(design, rng)
-}
-
-// Gives any preferred rules every chance that they'd have if they were required.
-fn try_as_required(design: Design, rng: random.Rng) -> List<Stimulus>? {
-  if design.rules.all(rule => rule.strength is :required) { return none }
-  try_every_way(all_required(design), rng)
-}
-
-// Makes each search that `find_order` does for the design's own required rules. They all start from
-// the same random numbers and don't affect each other, so here the quickest comes first.
-fn try_every_way(design: Design, rng: random.Rng) -> List<Stimulus>? {
-  if design.rules.any(rule => rule.strength is :required and is_too_crowded(design, rule.spacing)) {
-    return none
-  }
-
-  try_phases(design, rng) else try_without_rests(design, rng) else try_for_validity(design, rng)
-}
-
 // Whether the list is too short to keep a rule in any order, which a search is slow to find out.
 fn is_too_crowded(design: Design, spacing: Spacing) -> Bool {
   condition = design.conditions[spacing.subject()]
@@ -208,23 +235,22 @@ fn is_too_crowded(design: Design, spacing: Spacing) -> Bool {
   }
 }
 
-// Tries the usual starts, with no thought for balance.
-fn try_for_validity(design: Design, rng_at_start: random.Rng) -> List<Stimulus>? {
+fn order_from_usual_starts(design: Design, rng_at_start: random.Rng) -> List<Stimulus>? {
   var rng = copy rng_at_start
-  search = try_each_start(design, Aim.validity(design), [], edit rng)
+  search = best_of_usual_starts(design, Aim.validity(design), [], edit rng)
   if search.is_valid() { search.finish(design) } else { none }
 }
 
 // Rests don't affect the rules, but they do limit the moves. With the same random numbers, this
 // finds an order whenever the design would have had one without its rests.
-fn try_without_rests(design: Design, rng: random.Rng) -> List<Stimulus>? {
+fn order_without_rests(design: Design, rng: random.Rng) -> List<Stimulus>? {
   if design.rests == binding_rests(design) { return none }
-  try_for_validity(essentials(design), rng)
+  order_from_usual_starts(essentials(design), rng)
 }
 
 // Looks for a valid order near starts that are in phases. It doesn't shake them, or break a rule to
 // keep a lag, since either would undo the phases.
-fn try_phases(design: Design, rng_at_start: random.Rng) -> List<Stimulus>? {
+fn order_in_phases(design: Design, rng_at_start: random.Rng) -> List<Stimulus>? {
   bare = essentials(design)
   if not phases.could_help(bare) { return none }
 
@@ -258,7 +284,12 @@ fn binding_rests(design: Design) -> Rests? {
   if design.opener is none { none } else { design.rests }
 }
 
-fn try_each_start(design: Design, aim: Aim, previous: [Stimulus], edit rng: random.Rng) -> Search {
+fn best_of_usual_starts(
+  design: Design,
+  aim: Aim,
+  previous: [Stimulus],
+  edit rng: random.Rng,
+) -> Search {
   var best = from_shuffle(design, aim, edit rng)
   for _ in 0..restart_trials / design.trial_count() {
     if best.keeps_all() and best.cost(:own_balance) == 0 { break }
