@@ -191,6 +191,7 @@ With repeats, 100,000 trials at lags of 5 to 15 take under a second. Long lags a
 |-|-|
 | trialorders.stet, proved.stet | `build`, and what it promises |
 | design.stet, spacing.stet, trial.stet | The request, the rules and their check, and a list's items |
+| starts.stet, blame.stet | Where the search starts and what it falls back on, and which rule a refusal names |
 | search.stet, moves.stet, strain.stet, skew.stet | The search, its moves, and how it scores rules and balance |
 | pairing.stet, weave.stet, phases.stet | How the search pairs repeats with first showings, and the orders that it starts from, which have any opener in place |
 | lags.stet | The check and audit of lags |

@@ -2,12 +2,14 @@
 
 import random
 import ./balance { Balance }
+import ./blame
 import ./design { Design, Impasse, Problem, has_sound_repeats }
 import ./lags { Lags }
 import ./pictures { Rotation }
-import ./search { Found }
+import ./search
 import ./shares
 import ./spacing { Breach, find_breaches }
+import ./starts { Found }
 import ./timing { Pauses }
 import ./trial { Stimulus, Trial }
 
@@ -232,7 +234,7 @@ fn next_participant(design: Design, plan: Plan, history: History) -> (Participan
   var rng = random.stream(design.seed, number + 1)
   slots = plan.rotation.deal(number, edit rng)
   rng_at_start = copy rng
-  found = search.find_order(design, targets_for(plan, history), history.last, edit rng)
+  found = starts.find_order(design, targets_for(plan, history), history.last, edit rng)
   (participant, order) = finish_or_fall_back(
     design,
     plan,
@@ -241,7 +243,7 @@ fn next_participant(design: Design, plan: Plan, history: History) -> (Participan
     slots,
     edit rng,
   ) catch _ {
-    fail match search.find_obstacle(design, rng_at_start) {
+    fail match blame.find_obstacle(design, rng_at_start) {
       :repeat(condition) => Problem.no_order_for_lags(design.conditions[condition].name)
       :rule(rule) => Problem.no_order_found(Impasse { participant: number, rule })
     }

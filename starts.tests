@@ -1,4 +1,3 @@
-import ./design { Rests }
 import ./samples { SmallCase, can_come_at, design_of, gap, max_run, picture_gap, preferred }
 import ./shares
 import ./spacing { Strength, find_breaches }
