@@ -191,7 +191,7 @@ fn best_of_usual_starts(
 
   // A shuffle is the fairest start, but tight rules can be out of its reach. The last resort means
   // that once one participant has a list, the next can have a stirred version of it.
-  for start in [weave(design, evenly_spread(design, edit rng), :blocks, edit rng), copy previous] {
+  for start in [even_start(design, edit rng), copy previous] {
     if best.keeps_all() or start.is_empty() { break }
 
     var search = keep_rules(design, aim, start, edit rng)
@@ -213,9 +213,14 @@ fn from_shuffle(design: Design, aim: Aim, edit rng: random.Rng) -> Search {
   search
 }
 
+// Returns a start whose conditions are evenly spread, and whose pictures come back in blocks.
+pub fn even_start(design: Design, edit rng: random.Rng) -> List<Stimulus> {
+  weave(design, evenly_spread(design, edit rng), :blocks, edit rng)
+}
+
 // Spaces each condition's trials evenly from a random start, or the opener's from the very start,
 // and cycles through its pictures. It leaves the first showings of those that come back to `weave`.
-pub fn evenly_spread(design: Design, edit rng: random.Rng) -> List<Stimulus> {
+fn evenly_spread(design: Design, edit rng: random.Rng) -> List<Stimulus> {
   var placed = List<(F64, Stimulus)>(), first_slot = 0
   for index, condition in design.conditions {
     offset = if index == design.opener { 0.0 } else { rng.float() }
