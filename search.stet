@@ -23,28 +23,35 @@ pub data Targets {
   group: List<F64>,
 }
 
-// In order of priority. `tool` says which of the search's gauges, or of its scales, measures it.
-// The lags are measured by the draft's pairing.
-table Goal      | tool: Int {
-  lags          | 0
-  required      | 0
-  preferred     | 1
-  own_balance   | 0
-  group_balance | 1
-}
+// In order of priority.
+type Goal = lags | required | preferred | own_balance | group_balance
+
+// The first few goals. A move is given those that it mustn't set back, which are called guarded.
+type Goals { count: Int }
+
+const no_goals = Goals { count: 0 }
+
+fn Goals.before(goal: Goal) -> Goals { Goals { count: Int(goal) } }
+
+fn Goals.through(goal: Goal) -> Goals { Goals { count: Int(goal) + 1 } }
+
+fn Goals.has(self, goal: Goal) -> Bool { Int(goal) < @count }
 
 // What a search is after. One that only wants a valid order goes the same way as any other until it
 // has one, and then stops.
-pub type Aim { is_validity_enough: Bool, scales: [Scale; 2] }
+pub type Aim { is_validity_enough: Bool, own_scale: Scale, group_scale: Scale }
 
 pub fn Aim.balance(design: Design, targets: Targets) -> Aim {
-  scales = [Scale.new(design, targets.own), Scale.new(design, targets.group)]
-  Aim { is_validity_enough: false, scales }
+  Aim {
+    is_validity_enough: false,
+    own_scale: Scale.new(design, targets.own),
+    group_scale: Scale.new(design, targets.group),
+  }
 }
 
 pub fn Aim.validity(design: Design) -> Aim {
   scale = Scale.indifferent(design)
-  Aim { is_validity_enough: true, scales: [scale, scale] }
+  Aim { is_validity_enough: true, own_scale: scale, group_scale: scale }
 }
 
 // `costs` has how far the order is from each goal. There's a pairing if the design has repeats.
@@ -54,7 +61,8 @@ pub type Search {
   draft: Draft,
   block_size: Int,
   opener: Int?,
-  gauges: [Gauge; 2],
+  required_gauge: Gauge,
+  preferred_gauge: Gauge,
   aim: Aim,
   rng: random.Rng,
 }
@@ -88,21 +96,22 @@ pub fn Search.new(
   take order: List<Stimulus>,
   edit rng: random.Rng,
 ) -> Search {
-  var gauges = [Gauge.new(design, :required), Gauge.new(design, :preferred)]
-  pair_counts = aim.scales[0].count(order)
+  var required_gauge = Gauge.new(design, :required), preferred_gauge = Gauge.new(design, :preferred)
+  pair_counts = aim.own_scale.count(order)
   pairing = if design.has_repeats() { some(Pairing.new(design, order)) } else { none }
   costs = [
     Int(pairing?.strays.size else 0),
-    gauges[0].total(order),
-    gauges[1].total(order),
-    aim.scales[0].total(pair_counts),
-    aim.scales[1].total(pair_counts),
+    required_gauge.total(order),
+    preferred_gauge.total(order),
+    aim.own_scale.total(pair_counts),
+    aim.group_scale.total(pair_counts),
   ]
   Search {
     draft: Draft { order, pairing, pair_counts, costs },
     block_size: design.block_size(),
     opener: design.opener,
-    gauges,
+    required_gauge,
+    preferred_gauge,
     aim: copy aim,
     rng: random.new(rng.next()),
   }
@@ -139,8 +148,9 @@ pub fn Search.finish(take self, design: Design) -> List<Stimulus> {
 
 // Looks for a valid order nearby. It doesn't shake this one, or break a rule to keep a lag.
 pub fn Search.mend_gently(edit self) {
-  @descend(:lags, last_guarded: :required)
-  if @cost(:lags) == 0 { @descend(:required) }
+  guarded = Goals.through(:required)
+  @descend(:lags, guarded)
+  if @cost(:lags) == 0 { @descend(:required, guarded) }
 }
 
 pub fn Search.balance(edit self) {
@@ -151,12 +161,12 @@ pub fn Search.balance(edit self) {
 
 // Gets as close to a goal as it can.
 fn Search.pursue(edit self, goal: Goal) {
-  @descend(goal)
+  @descend(goal, Goals.through(goal))
   var shakes = 0
   while @cost(goal) > 0 and shakes < max_shakes {
     best = @draft
-    for _ in 0..min(1 << shakes, 8 * @draft.order.size) { @try_move(Int(goal)) }
-    @descend(goal)
+    for _ in 0..min(1 << shakes, 8 * @draft.order.size) { @try_move(Goals.before(goal)) }
+    @descend(goal, Goals.through(goal))
 
     gain = best.costs[Int(goal)] - @cost(goal)
     shakes = if gain > 0 { 0 } else { shakes + 1 }
@@ -164,21 +174,15 @@ fn Search.pursue(edit self, goal: Goal) {
   }
 }
 
-// Takes moves that do no harm, until the goal is met or they stop helping. That's harm to the goal
-// and those before it, unless later ones are guarded too.
-fn Search.descend(edit self, goal: Goal, last_guarded: Goal? = none) {
-  var idle = 0, spots = List<Int>()
+// Takes moves that set back no guarded goal, until this one is met or they stop helping.
+fn Search.descend(edit self, goal: Goal, guarded: Goals) {
+  var idle = 0
   while @cost(goal) > 0 and idle < patience {
     // The spots go stale as the order changes, and finding them costs about as much as one sweep.
-    if goal is :own_balance | :group_balance {
-      spots = @aim.scales[goal.tool].weak_spots(@draft.order, @draft.pair_counts)
-    } else if goal is :lags and @draft.pairing is some(pairing) {
-      spots = pairing.strays
-    }
-
+    spots = @weak_spots(goal)
     before = @cost(goal)
     for _ in 0..@draft.order.size {
-      @try_move(Int(last_guarded else goal) + 1, spots)
+      @try_move(guarded, spots)
       if @cost(goal) == 0 { return }
     }
 
@@ -186,13 +190,23 @@ fn Search.descend(edit self, goal: Goal, last_guarded: Goal? = none) {
   }
 }
 
-pub fn Search.stir(edit self) {
-  for _ in 0..stirs * @draft.order.size { @try_move(Int(Goal.preferred) + 1) }
+// Returns the places where a cut is likeliest to help with a goal, if any are known.
+fn Search.weak_spots(self, goal: Goal) -> List<Int> {
+  match goal {
+    :lags => @draft.pairing?.strays else []
+    :required | :preferred => []
+    :own_balance => @aim.own_scale.weak_spots(@draft.order, @draft.pair_counts)
+    :group_balance => @aim.group_scale.weak_spots(@draft.order, @draft.pair_counts)
+  }
 }
 
-// Draws a move, and makes it unless it would set back one of the first `guarded` goals.
+pub fn Search.stir(edit self) {
+  for _ in 0..stirs * @draft.order.size { @try_move(Goals.through(:preferred)) }
+}
+
+// Draws a move, and makes it unless it would set back a guarded goal.
 // It usually cuts at one of the spots, if there are any.
-fn Search.try_move(edit self, guarded: Int, spots: [Int] = []) {
+fn Search.try_move(edit self, guarded: Goals, spots: [Int] = []) {
   size = @draft.order.size
   spot = if @rng.below(4) > 0 { @rng.choice(spots) } else { none }
   anchor = spot else @rng.below(size + 1)
@@ -219,7 +233,7 @@ fn Search.try_move(edit self, guarded: Int, spots: [Int] = []) {
 
 // Like `try_move`, for both showings of a picture. The second swap can only be judged once the
 // first has been made, so they're both made, and undone if they do harm.
-fn Search.try_twins(edit self, guarded: Int, at: Int, partner: Int) {
+fn Search.try_twins(edit self, guarded: Goals, at: Int, partner: Int) {
   twins = moves.propose_twins(@draft.order.size, at, partner, edit @rng) else return
   before = @draft.costs
   var keeps_openings = true
@@ -228,7 +242,7 @@ fn Search.try_twins(edit self, guarded: Int, at: Int, partner: Int) {
     @force(move)
   }
 
-  is_harmful = Goal.all[..guarded].any(goal => @cost(goal) > before[Int(goal)])
+  is_harmful = Goal.all.any(goal => guarded.has(goal) and @cost(goal) > before[Int(goal)])
   if is_harmful or not keeps_openings or not @draft.follow(twins, guarded) {
     for move in reverse twins { @force(move.inverse()) }
   }
@@ -241,33 +255,34 @@ fn Search.keeps_openings(self, move: Move) -> Bool {
 
 // Returns the pairs that a move would change, unless they don't matter.
 fn Search.shift(self, move: Move) -> Shift {
-  if @aim.is_validity_enough { Shift {} } else { @aim.scales[0].shift(@draft.order, move) }
+  if @aim.is_validity_enough { Shift {} } else { @aim.own_scale.shift(@draft.order, move) }
 }
 
 // Makes a move whatever it costs, and leaves the pairing to the caller.
 fn Search.force(edit self, move: Move) {
   shift = @shift(move)
-  changes = @judge(move, shift, 0) else panic("no goal is guarded")
+  changes = @judge(move, shift, no_goals) else panic("no goal is guarded")
   move.apply(edit @draft.order)
   @draft.record(shift, changes)
 }
 
-// Returns what a move would add to each cost but that of the lags, or none if it would set back one
-// of the first `guarded` goals.
-fn Search.judge(edit self, move: Move, shift: Shift, guarded: Int) -> [Int; 5]? {
+// Returns what a move would add to each cost but that of the lags, or none if it would set back a
+// guarded goal.
+fn Search.judge(edit self, move: Move, shift: Shift, guarded: Goals) -> [Int; 5]? {
   // The cheapest goals to judge come first.
-  var changes = [0; 5]
-  for goal in [Goal.own_balance, :group_balance, :required, :preferred] {
-    changes[Int(goal)] = if goal is :required | :preferred {
-      @gauges[goal.tool].change(@draft.order, move)
-    } else {
-      @aim.scales[goal.tool].change(@draft.pair_counts, shift)
-    }
+  own = @aim.own_scale.change(@draft.pair_counts, shift)
+  if own > 0 and guarded.has(:own_balance) { return none }
 
-    if Int(goal) < guarded and changes[Int(goal)] > 0 { return none }
-  }
+  group = @aim.group_scale.change(@draft.pair_counts, shift)
+  if group > 0 and guarded.has(:group_balance) { return none }
 
-  changes
+  required = @required_gauge.change(@draft.order, move)
+  if required > 0 and guarded.has(:required) { return none }
+
+  preferred = @preferred_gauge.change(@draft.order, move)
+  if preferred > 0 and guarded.has(:preferred) { return none }
+
+  [0, required, preferred, own, group]
 }
 
 fn Draft.record(edit self, shift: Shift, changes: [Int; 5]) {
@@ -277,9 +292,9 @@ fn Draft.record(edit self, shift: Shift, changes: [Int; 5]) {
 
 // Brings any pairing up to date with these moves, unless the lags are guarded and would be set
 // back.
-fn Draft.follow(edit self, made: [Move], guarded: Int) -> Bool {
+fn Draft.follow(edit self, made: [Move], guarded: Goals) -> Bool {
   edit pairing = @pairing else return true
-  max_strays = if Int(Goal.lags) < guarded { pairing.strays.size } else { @order.size }
+  max_strays = if guarded.has(:lags) { pairing.strays.size } else { @order.size }
   if not pairing.follow(@order, made, max_strays) { return false }
 
   @costs[Int(Goal.lags)] = pairing.strays.size
