@@ -19,6 +19,9 @@ pub type Layout = mixed | apart
 // gets fewer, since it has few orders.
 const shuffled_trials = 400_000
 
+// `phases` has each condition's phase, if it has one. `loose` is the design to weave by.
+type Phasing { phases: List<Int?>, loose: Design }
+
 // Whether the design has a gap or a lag that phases could help to keep.
 pub fn could_help(design: Design) -> Bool { design.has_repeats() or not gaps_of(design).is_empty() }
 
@@ -30,10 +33,27 @@ pub fn weave_phases(
   layout: Layout,
   edit rng: random.Rng,
 ) -> List<Stimulus> {
-  var phases = number_phases(design, layout, edit rng)
+  phases = share_phases(design, number_phases(design, layout, edit rng))
+  phasing = Phasing { phases, loose: loosen_repeats(design, phases) }
+  trials = phasing.add_first_showings(design, items)
+  if layout is :mixed and phasing.loose.has_repeats() {
+    phasing.weave_until_lags_fit(design, trials, edit rng)
+  } else {
+    phasing.weave(trials, edit rng)
+  }
+}
 
-  // A repeat that can wait for a later phase than its source's is woven as a plain condition, and
-  // left for the search to pair. Any other takes its first showings along.
+// Gives each repeat that has no phase that of its source.
+fn share_phases(design: Design, phases: [Int?]) -> List<Int?> {
+  List.filled_by(
+    phases.size,
+    index => phases[index] else phases[(try design.repeat_of(index)).source],
+  )
+}
+
+// A repeat that can wait for a later phase than its source's is woven as a plain condition, and
+// left for the search to pair. Any other takes its first showings along.
+fn loosen_repeats(design: Design, phases: [Int?]) -> Design {
   var loose = copy design
   for index, condition in design.conditions {
     repeat = condition.repeat else continue
@@ -41,31 +61,45 @@ pub fn weave_phases(
     if is_later and repeat.allows(max(condition.trials - 1, repeat.min_lag)) {
       loose.conditions[index].repeat = none
     }
-
-    phases[index] = phases[index] else phases[repeat.source]
   }
 
+  loose
+}
+
+// Adds those of the loosened repeats, which `weave` no longer would.
+fn Phasing.add_first_showings(self, design: Design, items: [Stimulus]) -> List<Stimulus> {
   var trials = List<Stimulus>()
   for item in items {
-    if design.repeat_of(item.condition) is some(repeat) and not loose.is_repeat(item.condition) {
+    if design.repeat_of(item.condition) is some(repeat) and not @loose.is_repeat(item.condition) {
       trials.push(Stimulus { ..item, condition: repeat.source })
     }
 
     trials.push(item)
   }
 
-  var best = weave(loose, sort_by_phase(trials, phases), :phased, edit rng)
-  if layout is :apart or not loose.has_repeats() { return best }
+  trials
+}
 
-  // Narrow lags may have to interlock, and then hardly any move of the search's gets closer. It's
-  // far quicker to weave shuffles until one fits.
+fn Phasing.weave(self, trials: [Stimulus], edit rng: random.Rng) -> List<Stimulus> {
+  weave(@loose, sort_by_phase(trials, @phases), :phased, edit rng)
+}
+
+// Narrow lags may have to interlock, and then hardly any move of the search's gets closer. It's far
+// quicker to weave shuffles until one fits. If none does, this returns the closest.
+fn Phasing.weave_until_lags_fit(
+  self,
+  design: Design,
+  take trials: List<Stimulus>,
+  edit rng: random.Rng,
+) -> List<Stimulus> {
   size = design.trial_count()
+  var best = @weave(trials, edit rng)
   var fewest_strays = Pairing.new(design, best).strays.size
   for _ in 0..min(shuffled_trials / size, 2 * size * size) {
     if fewest_strays == 0 { break }
 
     rng.shuffle(edit trials)
-    order = weave(loose, sort_by_phase(trials, phases), :phased, edit rng)
+    order = @weave(trials, edit rng)
     strays = Pairing.new(design, order).strays.size
     if strays < fewest_strays { (best, fewest_strays) = (order, strays) }
   }

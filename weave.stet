@@ -5,9 +5,10 @@ import random
 import ./design { Design, Repeat }
 import ./trial { Stimulus }
 
-// With `blocks`, a repeat's pictures come back a block at a time. That can be the only way to fill
-// a list that has narrow lags and no other trials. With `phased`, each repeat's blocks are sized as
-// if it had a stretch to itself, and the items keep their order exactly.
+// How the lags are chosen. With `drawn`, each is random. With `blocks`, a repeat's pictures come
+// back a block at a time, which can be the only way to fill a list that has narrow lags and no
+// other trials. With `phased`, each repeat's blocks are sized as if it had a phase to itself, and
+// the items keep their order exactly.
 pub type Pattern = drawn | blocks | phased
 
 // One of the items, and the lag that it's meant to have if it's in a repeat.
@@ -23,27 +24,13 @@ pub fn weave(
 ) -> List<Stimulus> {
   if not design.has_repeats() and design.opener is none { return items }
 
-  // A picture with a long lag has to be shown early enough to come back before the end.
-  size = design.trial_count()
-  var timed = List<(F64, Thread)>(), done = List.filled(design.conditions.size, 0)
-  for index, item in items {
-    lag = match design.repeat_of(item.condition) {
-      none => 0
-      some(repeat) if pattern is :drawn => draw_lag(repeat, size, edit rng)
-      some(repeat) if pattern is :blocks => block_lag(repeat, items.size, index)
-      some(repeat) => {
-        own = block_lag(repeat, design.conditions[item.condition].trials, done[item.condition])
-        own.clamp(repeat.min_lag, repeat.max_lag else Int.max_value())
-      }
-    }
-
-    done[item.condition] += 1
-    room = if pattern is :phased { size } else { size - lag }
-    timed.push((F64(index) * F64(room), Thread { item, lag }))
+  threads = match pattern {
+    :drawn => long_lags_early(design, with_drawn_lags(design, items, edit rng))
+    :blocks => long_lags_early(design, with_block_lags(design, items))
+    :phased => with_phase_lags(design, items)
   }
 
-  threads = timed.sorted_by(((time, _)) => time).map(((_, thread)) => thread)
-  var order: List<Stimulus?> = List.filled(size, none)
+  var order: List<Stimulus?> = List.filled(design.trial_count(), none)
 
   // From the last block back, so that each still has room for its opening picture to come back.
   openings = choose_openings(design, threads, pattern, edit rng)
@@ -61,6 +48,43 @@ pub fn weave(
   }
 
   order.map(stimulus => stimulus else panic("there's a trial for each place"))
+}
+
+fn with_drawn_lags(design: Design, items: [Stimulus], edit rng: random.Rng) -> List<Thread> {
+  size = design.trial_count()
+  with_lags(design, items, (repeat, _) => draw_lag(repeat, size, edit rng))
+}
+
+fn with_block_lags(design: Design, items: [Stimulus]) -> List<Thread> {
+  with_lags(design, items, (repeat, index) => block_lag(repeat, items.size, index))
+}
+
+// Splits each repeat's own trials into blocks, and not all of the items.
+fn with_phase_lags(design: Design, items: [Stimulus]) -> List<Thread> {
+  var done = List.filled(design.conditions.size, 0)
+  with_lags(design, items, (repeat, index) => {
+    condition = items[index].condition
+    lag = block_lag(repeat, design.conditions[condition].trials, done[condition])
+    done[condition] += 1
+    lag.clamp(repeat.min_lag, repeat.max_lag else Int.max_value())
+  })
+}
+
+// Asks for the lag of each item that's in a repeat, by its index.
+fn with_lags(design: Design, items: [Stimulus], lag_at: fn(Repeat, Int) -> Int) -> List<Thread> {
+  List.filled_by(items.size, index => {
+    item = items[index]
+    lag = if design.repeat_of(item.condition) is some(repeat) { lag_at(repeat, index) } else { 0 }
+    Thread { item, lag }
+  })
+}
+
+// A picture with a long lag has to be shown early enough to come back before the end.
+fn long_lags_early(design: Design, threads: [Thread]) -> List<Thread> {
+  size = design.trial_count()
+  var timed = List<(F64, Thread)>()
+  for index, thread in threads { timed.push((F64(index) * F64(size - thread.lag), thread)) }
+  timed.sorted_by(((time, _)) => time).map(((_, thread)) => thread)
 }
 
 // Puts the first showing in the first of these places, and any second one in a free place after it.
