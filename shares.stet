@@ -12,6 +12,12 @@ const max_rounds = 100_000
 // The arithmetic's errors are far smaller than this, and a fraction that matters is far larger.
 pub const tolerance = 1e-6
 
+// A table of pairs has a row for each first condition, and a column for each second one.
+type Row = List<F64>
+
+// With an opener, the pairs that the opening trials begin are set aside in a row of their own.
+type OpenedTable { rows: List<Row>, opening_row: Row }
+
 // Returns one participant's ideal count for each pair, at `first * conditions + second`. They add
 // up to the pairs in a list, which leaves out those that a rest splits.
 pub fn fair_shares(design: Design) -> List<F64> {
@@ -21,55 +27,87 @@ pub fn fair_shares(design: Design) -> List<F64> {
     some(opener) => fit_with_opener(design, opener, totals)
   }
 
+  cells = fitted.flat_map(row => row)
   var whole = 0.0
-  for share in fitted { whole += share }
-  pairs = F64(design.trial_count() - design.block_count())
-  fitted.map(share => if share > 0.0 { share / whole * pairs } else { 0.0 })
+  for share in cells { whole += share }
+  pairs = F64(pair_count(design))
+  cells.map(share => if share > 0.0 { share / whole * pairs } else { 0.0 })
 }
 
-// Returns a table to start fitting from, with a row for each first condition.
-fn allowed_pairs(design: Design, totals: [F64]) -> List<F64> {
-  size = totals.size
-  List.filled_by(size * size, cell => {
-    if is_ruled_out(design, cell / size, cell % size) { 0.0 } else { totals[cell % size] }
+fn pair_count(design: Design) -> Int { design.trial_count() - design.block_count() }
+
+// Returns how many of the pairs begin with an opening trial.
+fn opening_pair_count(design: Design) -> Int {
+  design.block_count() - Int(design.ends_on_lone_trial())
+}
+
+// Returns a table to start fitting from.
+fn allowed_pairs(design: Design, totals: [F64]) -> List<Row> {
+  List.filled_by(totals.size, first => {
+    List.filled_by(totals.size, second => {
+      if is_ruled_out(design, first, second) { 0.0 } else { totals[second] }
+    })
   })
 }
 
-// The opening trials are set aside in a row of their own, which is then added to the opener's.
-fn fit_with_opener(design: Design, opener: Int, totals: [F64]) -> List<F64> {
-  (size, blocks) = (totals.size, design.block_count())
-  pairs = design.trial_count() - blocks
-  if pairs == 0 { return List.filled(size * size, 0.0) }
+fn fit_with_opener(design: Design, opener: Int, totals: [F64]) -> List<Row> {
+  size = totals.size
+  if pair_count(design) == 0 { return List.filled(size, List.filled(size, 0.0)) }
 
+  // The trials that each condition has left once the blocks are opened.
   var left = copy totals
-  left[opener] -= F64(blocks)
-  opening_pairs = blocks - Int(design.ends_on_lone_trial())
-  leading = left.map(trials => trials * F64(pairs - opening_pairs) / F64(pairs))
-  allowed = allowed_pairs(design, left)
-  start = allowed + allowed[opener * size..(opener + 1) * size]
-  in_proportion = fit(start, leading + [F64(opening_pairs)], left)
+  left[opener] -= F64(design.block_count())
+  fitted = fit_block_ends(design, opener, left, fit_in_proportion(design, opener, left))
 
-  // That has the conditions end blocks in proportion too, which the rules may not allow. So it's
-  // fitted again, with a column for the trials before a rest and one for the list's last trial.
-  // If they do allow it, nothing changes.
-  last_block = design.trial_count() - (blocks - 1) * design.block_size()
-  var with_ends = List<F64>()
-  for first in 0..size {
-    can_precede_rest = can_end_block(design, opener, first, design.block_size())
-      and not is_ruled_out(design, first, opener)
-    with_ends.extend(in_proportion[first * size..(first + 1) * size])
-    with_ends.push(if can_precede_rest { left[first] } else { 0.0 })
-    with_ends.push(if can_end_block(design, opener, first, last_block) { left[first] } else { 0.0 })
+  // The ends of the blocks aren't pairs, and the opening trials are the opener's.
+  var rows = take fitted.rows
+  for edit row in rows { row.truncate(size) }
+  for second in 0..size { rows[opener][second] += fitted.opening_row[second] }
+  rows
+}
+
+// Fits the pairs as if each condition ended blocks in proportion to the trials that it has left.
+fn fit_in_proportion(design: Design, opener: Int, left: [F64]) -> OpenedTable {
+  (pairs, opening_pairs) = (pair_count(design), opening_pair_count(design))
+  leading = left.map(trials => trials * F64(pairs - opening_pairs) / F64(pairs))
+  rows = allowed_pairs(design, left)
+  OpenedTable { opening_row: rows[opener], rows }.fit(leading, opening_pairs, left)
+}
+
+// The rules may keep a condition from ending a block. So this fits the table again, with a column
+// added for the trials before a rest and one for the list's last trial. If the rules allow every
+// end, no pair changes.
+fn fit_block_ends(
+  design: Design,
+  opener: Int,
+  left: [F64],
+  take start: OpenedTable,
+) -> OpenedTable {
+  (block_size, rests) = (design.block_size(), design.block_count() - 1)
+  last_block = design.trial_count() - rests * block_size
+  for first, trials in left {
+    can_precede_rest =
+      can_end_block(design, opener, first, block_size) and not is_ruled_out(design, first, opener)
+    can_end_list = can_end_block(design, opener, first, last_block)
+    start.rows[first].push(if can_precede_rest { trials } else { 0.0 })
+    start.rows[first].push(if can_end_list { trials } else { 0.0 })
   }
 
-  with_ends.extend(in_proportion[size * size..] + [0.0, 0.0])
-  ends = [F64(blocks - 1), F64(opening_pairs - (blocks - 1))]
-  fitted = fit(with_ends, left + [F64(opening_pairs)], left + ends)
-  List.filled_by(size * size, cell => {
-    (first, second) = (cell / size, cell % size)
-    opening = if first == opener { fitted[size * (size + 2) + second] } else { 0.0 }
-    fitted[first * (size + 2) + second] + opening
-  })
+  start.opening_row.extend([0.0, 0.0])
+  ends = [F64(rests), if design.ends_on_lone_trial() { 0.0 } else { 1.0 }]
+  start.fit(left, opening_pair_count(design), left + ends)
+}
+
+fn OpenedTable.fit(
+  take self,
+  row_totals: [F64],
+  opening_pairs: Int,
+  column_totals: [F64],
+) -> OpenedTable {
+  OpenedTable { rows, opening_row } = take self
+  var fitted = fit(rows + [opening_row], row_totals + [F64(opening_pairs)], column_totals)
+  last = fitted.pop() else panic("a fit keeps every row")
+  OpenedTable { rows: fitted, opening_row: last }
 }
 
 // Whether the end of a block of this length is far enough from its opening trial for the condition.
@@ -85,9 +123,9 @@ fn can_end_block(design: Design, opener: Int, condition: Int, length: Int) -> Bo
 }
 
 // Scales a table's rows and columns in turn, until they're in proportion to these totals.
-fn fit(start: [F64], row_totals: [F64], column_totals: [F64]) -> List<F64> {
+fn fit(start: [Row], row_totals: [F64], column_totals: [F64]) -> List<Row> {
   width = column_totals.size
-  var by_rows = copy start, by_columns = copy start
+  var by_rows = start.flat_map(row => row), by_columns = List<F64>()
   for _ in 0..max_rounds {
     by_columns = scaled(by_rows, column_totals, cell => cell % width)
     previous = replace(edit by_rows, scaled(by_columns, row_totals, cell => cell / width))
@@ -95,7 +133,8 @@ fn fit(start: [F64], row_totals: [F64], column_totals: [F64]) -> List<F64> {
   }
 
   // The two fits differ if the rules force a condition to begin and end the list.
-  List.filled_by(start.size, cell => by_rows[cell] + by_columns[cell])
+  sums = List.filled_by(by_rows.size, cell => by_rows[cell] + by_columns[cell])
+  sums.chunks(width).map(row => copy row)
 }
 
 // Scales each row, or each column, to add up to its total.
