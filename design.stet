@@ -72,6 +72,17 @@ pub fn Design.slot_count(self, condition: Int) -> Int {
   @conditions[condition].picture_count() - @repeated_count(condition)
 }
 
+// Returns where each condition's slots begin.
+pub fn Design.first_slots(self) -> List<Int> {
+  var firsts = List<Int>(), total = 0
+  for condition in 0..@conditions.size {
+    firsts.push(total)
+    total += @slot_count(condition)
+  }
+
+  firsts
+}
+
 pub data Shortage { pool: Text, needed: Int, available: Int }
 
 // The search gave up on this participant, and couldn't keep this required rule along with the lags

@@ -200,12 +200,7 @@ pub fn Pairing.shuffle(edit self, order: [Stimulus], edit rng: random.Rng) {
 // Deals out the slots of the sources and repeats afresh, so that partners have the same one. There
 // have to be no strays.
 pub fn Pairing.assign_slots(self, design: Design, edit order: [Stimulus]) {
-  var next_slots = List<Int>(), total = 0
-  for condition in 0..@repeats.size {
-    next_slots.push(total)
-    total += design.slot_count(condition)
-  }
-
+  var next_slots = design.first_slots()
   is_source = List.filled_by(@repeats.size, condition => design.repeated_count(condition) > 0)
   for first in 0..order.size {
     if not is_source[order[first].condition] { continue }

@@ -1,8 +1,7 @@
 import ./lags
 import ./moves
 import ./pictures
-import ./samples { RepeatCase, can_be_paired, design_of, with_repeat }
-import ./trial { Trial }
+import ./samples { RepeatCase, as_trials, can_be_paired, design_of, with_repeat }
 
 // Its slots are only right for the conditions that are neither sources nor repeats.
 fn shuffled_order(design: Design, edit rng: random.Rng) -> List<Stimulus> {
@@ -21,8 +20,7 @@ fn shuffled_order(design: Design, edit rng: random.Rng) -> List<Stimulus> {
 
 fn is_sound(pairing: Pairing, design: Design, take order: List<Stimulus>) -> Bool {
   pairing.assign_slots(design, edit order)
-  trials =
-    order.map(s => Trial { condition: s.condition, picture: s.picture, rest_ms: none, pause_ms: 0 })
+  trials = as_trials(order)
   lags.mark(design, trials) is not none and pictures.pass_check(design, trials)
 }
 

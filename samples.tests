@@ -71,6 +71,11 @@ pub fn trials_of(letters: Str) -> List<Trial> {
   trials
 }
 
+// Makes a trial of each stimulus, with no rests or pauses.
+pub fn as_trials(order: [Stimulus]) -> List<Trial> {
+  order.map(s => Trial { condition: s.condition, picture: s.picture, rest_ms: none, pause_ms: 0 })
+}
+
 pub type Few = Int where 1 <= it <= 3
 pub type Kind = run | gap | picture
 pub data SmallCondition { pictures: Few, showings: Few }

@@ -221,16 +221,15 @@ pub fn even_start(design: Design, edit rng: random.Rng) -> List<Stimulus> {
 // Spaces each condition's trials evenly from a random start, or the opener's from the very start,
 // and cycles through its pictures. It leaves the first showings of those that come back to `weave`.
 fn evenly_spread(design: Design, edit rng: random.Rng) -> List<Stimulus> {
-  var placed = List<(F64, Stimulus)>(), first_slot = 0
+  first_slots = design.first_slots()
+  var placed = List<(F64, Stimulus)>()
   for index, condition in design.conditions {
     offset = if index == design.opener { 0.0 } else { rng.float() }
     trials = condition.trials - design.repeated_count(index)
     for i in 0..trials {
-      stimulus = Stimulus { condition: index, picture: first_slot + i % condition.picture_count() }
-      placed.push(((F64(i) + offset) / F64(trials), stimulus))
+      slot = first_slots[index] + i % condition.picture_count()
+      placed.push(((F64(i) + offset) / F64(trials), Stimulus { condition: index, picture: slot }))
     }
-
-    first_slot += design.slot_count(index)
   }
 
   placed.sorted_by(((time, _)) => time).map(((_, stimulus)) => stimulus)

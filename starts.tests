@@ -1,12 +1,12 @@
-import ./samples { SmallCase, can_come_at, design_of, gap, max_run, picture_gap, preferred }
+import ./samples {
+  SmallCase, as_trials, can_come_at, design_of, gap, max_run, picture_gap, preferred,
+}
 import ./shares
 import ./spacing { Strength, find_breaches }
-import ./trial { Trial }
 import ./trialorders { build }
 
 fn breaks(design: Design, order: [Stimulus], strength: Strength) -> Bool {
-  trials =
-    order.map(s => Trial { condition: s.condition, picture: s.picture, rest_ms: none, pause_ms: 0 })
+  trials = as_trials(order)
   find_breaches(design.rules, trials).any(breach => design.rules[breach.rule].strength == strength)
 }
 

@@ -1,14 +1,12 @@
 import random
 import ./moves
-import ./samples { SmallCase }
+import ./samples { SmallCase, as_trials }
 import ./spacing { find_breaches }
-import ./trial { Trial }
 
 test "an order has no strain exactly when it passes the check" (case: SmallCase) {
   design = case.design()
   order = case.shuffled_order()
-  trials =
-    order.map(s => Trial { condition: s.condition, picture: s.picture, rest_ms: none, pause_ms: 0 })
+  trials = as_trials(order)
   breaches = find_breaches(design.rules, trials)
   for strength in Strength.all {
     var gauge = Gauge.new(design, strength)
