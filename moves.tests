@@ -1,4 +1,4 @@
-type Few = Int where 1 <= it <= 14
+type OneToFourteen = Int where 1 <= it <= 14
 
 fn numbered(size: Int) -> List<Stimulus> {
   List.filled_by(size, i => Stimulus { condition: i % 3, picture: i })
@@ -16,8 +16,8 @@ test "two stretches trade places" {
 }
 
 test "a move does what it says, and only changes pairs at its joins" (
-  size: Few,
-  block: Few,
+  size: OneToFourteen,
+  block: OneToFourteen,
   seed: u64,
 ) {
   span = each(size, 1, 3)
@@ -37,7 +37,11 @@ test "a move does what it says, and only changes pairs at its joins" (
   }
 }
 
-test "a move keeps the openings just when it says so" (size: Few, block: Few, seed: u64) {
+test "a move keeps the openings just when it says so" (
+  size: OneToFourteen,
+  block: OneToFourteen,
+  seed: u64,
+) {
   var order = numbered(size), rng = random.new(seed)
   for start in 0..size by block { order[start].condition = 1 }
   for anchor in 0..=size {

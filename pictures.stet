@@ -109,7 +109,7 @@ pub fn Rotation.deal(self, participant: Size, edit rng: random.Rng) -> List<Size
     slots.extend(chosen)
   }
 
-  if has_repeat(slots) { panic("a picture was dealt twice") }
+  if has_duplicate(slots) { panic("a picture was dealt twice") }
   slots
 }
 
@@ -119,7 +119,7 @@ pub spec fn are_distinct(slots: [Size]) -> Bool {
   }
 }
 
-fn has_repeat(slots: [Size]) -> Bool {
+fn has_duplicate(slots: [Size]) -> Bool {
   claim result == not are_distinct(slots)
 
   var is_dealt = List.filled((slots.max() else 0) + 1, false)

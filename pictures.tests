@@ -86,7 +86,7 @@ test "the check refuses each way of misusing a picture" {
   expect not is_accepted([(2, 4)]) and not is_accepted([(3, 3)])  // Not in the design.
 }
 
-expect has_repeat([3, 0, 3]) and not has_repeat([3, 0, 1])
+expect has_duplicate([3, 0, 3]) and not has_duplicate([3, 0, 1])
 
 test "a full cycle puts every picture in a source and in each repeat equally often" (
   repeats: Needs,

@@ -76,10 +76,18 @@ pub fn as_trials(order: [Stimulus]) -> List<Trial> {
   order.map(s => Trial { condition: s.condition, picture: s.picture, rest_ms: none, pause_ms: 0 })
 }
 
-pub type Few = Int where 1 <= it <= 3
+pub type OneToThree = Int where 1 <= it <= 3
 pub type Kind = run | gap | picture
-pub data SmallCondition { pictures: Few, showings: Few }
-pub data SmallRule { kind: Kind, first: Few, second: Few, trials: Few, is_preferred: Bool }
+pub data SmallCondition { pictures: OneToThree, showings: OneToThree }
+
+pub data SmallRule {
+  kind: Kind,
+  first: OneToThree,
+  second: OneToThree,
+  trials: OneToThree,
+  is_preferred: Bool,
+}
+
 pub type SmallConditions = List<SmallCondition> where 1 <= it.size <= 3
 pub type SmallRules = List<SmallRule> where it.size <= 3
 pub type SmallBlock = Int where 1 <= it <= 12
@@ -121,7 +129,7 @@ pub fn SmallCase.shuffled_order(self) -> List<Stimulus> {
 }
 
 pub type SmallLag = Int where 0 <= it <= 3
-pub data SmallRepeat { is_of_second: Bool, trials: Few, min_lag: SmallLag, slack: SmallLag? }
+pub data SmallRepeat { is_of_second: Bool, trials: OneToThree, min_lag: SmallLag, slack: SmallLag? }
 pub type SmallRepeats = List<SmallRepeat> where 1 <= it.size <= 2
 pub type LeftOver = Int where 0 <= it <= 2
 

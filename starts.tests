@@ -128,7 +128,7 @@ test "rules with no slack at all are kept" {
   expect not breaks(design, order, :required) and not breaks(design, order, :preferred)
 }
 
-test "repeats of a picture are kept far apart" {
+test "the showings of a picture are kept far apart" {
   var design = Design { ..design_of([60, 60]), rules: [picture_gap(0, 20), picture_gap(1, 20)] }
   for edit condition in design.conditions { condition.showings = 3 }
   expect not breaks(design, found(design), :required)

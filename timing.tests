@@ -1,7 +1,7 @@
 import ./design { Rests }
 import ./samples { design_of }
 
-type Few = Int where 1 <= it <= 12
+type OneToTwelve = Int where 1 <= it <= 12
 
 // Returns the trials of one condition after another, with their timing.
 fn timed(design: Design, participant: Size = 0) -> List<Trial> {
@@ -28,9 +28,9 @@ test "a design without rests or pauses gets none" {
 }
 
 test "a condition gets each pause equally often, to within one" (
-  a: Few,
-  b: Few,
-  kinds: Few,
+  a: OneToTwelve,
+  b: OneToTwelve,
+  kinds: OneToTwelve,
   seed: u64,
 ) {
   design = Design { ..design_of([a, b], seed), pauses_ms: List.filled_by(kinds, i => 100 * i) }
@@ -52,12 +52,12 @@ test "a condition gets each pause equally often, to within one" (
   }
 }
 
-type Handful = Int where 1 <= it <= 5
-type TrialCounts = List<Handful> where 1 <= it.size <= 12
+type OneToFive = Int where 1 <= it <= 5
+type TrialCounts = List<OneToFive> where 1 <= it.size <= 12
 
 test "conditions of one size share out the pauses if they're short, and otherwise match" (
   counts: TrialCounts,
-  kinds: Few,
+  kinds: OneToTwelve,
   participant: Size,
   seed: u64,
 ) {

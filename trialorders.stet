@@ -47,8 +47,7 @@ data Plan { rotation: Rotation, pauses: Pauses, shares: List<F64> }
 // All that a list can depend on of the earlier participants. Nothing here tells of later ones.
 data History { participants: Size = 0, pair_counts: List<Int>, last: Found = Found {} }
 
-// A repeat's lags count as a required rule here.
-type BreaksRequiredRule {}
+type BreaksLagOrRequiredRule {}
 
 pub spec fn has_requested_trials(design: Design, participant: Participant) -> Bool {
   (every trial in participant.trials { trial.condition < design.conditions.size })
@@ -339,7 +338,7 @@ fn inspect(design: Design, plan: Plan, unmarked: [Trial]) -> Participant {
   claim if succeeds { balance.is_judged_truly(result.balance, plan.shares, 1) }
   claim succeeds == is_valid(design, unmarked)
 
-  trials = lags.mark(design, unmarked) else fail BreaksRequiredRule {}
+  trials = lags.mark(design, unmarked) else fail BreaksLagOrRequiredRule {}
   if trials.any(trial => trial.condition >= design.conditions.size) {
     panic("a trial has no condition")
   }
@@ -360,7 +359,7 @@ fn inspect(design: Design, plan: Plan, unmarked: [Trial]) -> Participant {
 
   breaches = find_breaches(design.rules, trials)
   for breach in breaches {
-    if design.rules[breach.rule].strength is :required { fail BreaksRequiredRule {} }
+    if design.rules[breach.rule].strength is :required { fail BreaksLagOrRequiredRule {} }
   }
 
   own = balance.audit(balance.count_pairs(trials, size), size, plan.shares, 1)

@@ -2,8 +2,8 @@ import ./design { Rests }
 import ./spacing { Spacing }
 import ./samples { SmallCase, design_of, gap, max_run, pool_of, preferred }
 
-type Few = Int where 1 <= it <= 6
-type TrialCounts = List<Few> where 1 <= it.size <= 4
+type OneToSix = Int where 1 <= it <= 6
+type TrialCounts = List<OneToSix> where 1 <= it.size <= 4
 
 test "each participant gets the requested trials" (counts: TrialCounts, seed: u64) {
   study = build(design_of(counts.map(n => Int(n)), seed), 3)
@@ -69,7 +69,11 @@ test "a rule that can't be kept is refused if required, and itemized if preferre
   expect build(relaxed, 1).participants[0].breaches == [Breach { rule: 1, trial: 2 }]
 }
 
-test "the audit's counts are those of the lists" (counts: TrialCounts, length: Few, seed: u64) {
+test "the audit's counts are those of the lists" (
+  counts: TrialCounts,
+  length: OneToSix,
+  seed: u64,
+) {
   design = Design {
     ..design_of(counts.map(n => Int(n)), seed),
     rests: Rests { every: length, ms: 0 },
@@ -163,7 +167,7 @@ type Spares = Int where 0 <= it <= 4
 test "over a large group, each picture gets each pause" (
   counts: TrialCounts,
   spares: Spares,
-  kinds: Few,
+  kinds: OneToSix,
   seed: u64,
 ) {
   set_time_limit(120s)
@@ -312,7 +316,7 @@ test "if the search fails a later participant, they get the last order with thei
     broken,
     slots,
     edit rng,
-  ) fails BreaksRequiredRule {}
+  ) fails BreaksLagOrRequiredRule {}
 
   (second, order) = finish_or_fall_back(design, plan, history, broken, slots, edit rng)
   expect order == history.last.order

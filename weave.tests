@@ -1,12 +1,12 @@
 import ./pairing { Pairing }
 import ./samples { design_of, with_repeat }
 
-type Several = Int where 1 <= it <= 12
+type OneToTwelve = Int where 1 <= it <= 12
 
 test "pictures that fit into blocks keep their lags with no search" (
-  shortest: Several,
-  short_blocks: Several,
-  long_blocks: Several,
+  shortest: OneToTwelve,
+  short_blocks: OneToTwelve,
+  long_blocks: OneToTwelve,
 ) {
   trials = shortest * short_blocks + (shortest + 1) * each(0, long_blocks)
   design = with_repeat(design_of([trials]), 0, trials, shortest - 1, shortest)

@@ -41,11 +41,11 @@ fn fits(counts: [Int], trials: [Int]) -> Bool {
   can_lead.sum() == 1 and (can_lead + can_follow).all(left => left >= 0)
 }
 
-type Few = Int where 2 <= it <= 4
+type TwoToFour = Int where 2 <= it <= 4
 
 test "conditions whose pairs divide evenly never leave the group uneven" (
-  conditions: Few,
-  each_pair: Few,
+  conditions: TwoToFour,
+  each_pair: TwoToFour,
   seed: u64,
 ) {
   study = build(design_of(List.filled(conditions, conditions * each_pair), seed), 20)

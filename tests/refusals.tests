@@ -10,12 +10,12 @@ fn is_accepted(design: Design) -> Bool {
   true
 }
 
-type Several = Int where 2 <= it <= 5
+type TwoToFive = Int where 2 <= it <= 5
 type Block = Int where 1 <= it <= 12
 
 // Draws an order that has a run of each condition, a few times over, and forbids every pair that it
 // doesn't have. So the rules can be kept, but have little slack.
-fn tight_design(conditions: Several, seed: u64) -> Design {
+fn tight_design(conditions: TwoToFive, seed: u64) -> Design {
   var rng = random.new(seed), order = List<Int>()
   for _ in 0..rng.between(1, 2) {
     for condition in 0..conditions { order.grow_by(rng.between(1, 40), condition) }
@@ -32,7 +32,7 @@ fn tight_design(conditions: Several, seed: u64) -> Design {
   design
 }
 
-test "adding rests never gets a design refused" (conditions: Several, block: Block, seed: u64) {
+test "adding rests never gets a design refused" (conditions: TwoToFive, block: Block, seed: u64) {
   set_time_limit(120s)
   design = tight_design(conditions, seed)
   if is_accepted(design) {
