@@ -1,44 +1,9 @@
 // Tests designs with little slack under many seeds, since the search can pass or fail one by luck.
 #include <algorithm>
-#include <atomic>
 #include <numeric>
-#include <random>
 #include <set>
-#include <thread>
 
 #include "testing.hpp"
-
-// Returns a design with a condition for each of these numbers of trials, and no pauses.
-static Design plain(const std::vector<int64_t> &trials, std::vector<Rule> rules = {}, int64_t block = 0) {
-  Design design = design_of(trials);
-  design.rules = std::move(rules);
-  design.pauses_ms = {};
-  design.rests->every = block;
-  if (block == 0) design.rests = std::nullopt;
-  return design;
-}
-
-static Design with_seed(Design design, uint64_t seed) {
-  design.seed = seed;
-  return design;
-}
-
-static Design with_opener(Design design, int64_t opener) {
-  design.opener = opener;
-  return design;
-}
-
-// Calls `test` with each seed from 0, on a few threads.
-template <class Test>
-static void for_seeds(uint64_t count, Test test) {
-  std::atomic<uint64_t> next = 0;
-  std::vector<std::jthread> threads;
-  for (int i = 0; i < 4; i++) {
-    threads.emplace_back([&] {
-      for (uint64_t seed = next++; seed < count; seed = next++) test(seed);
-    });
-  }
-}
 
 // Expects the design to be accepted, and returns each participant's order of conditions.
 static std::vector<std::vector<int64_t>> orders(const Design &design, int64_t participants = 1) try {
@@ -63,17 +28,17 @@ static std::vector<int64_t> runs(const std::vector<std::pair<int64_t, int64_t>> 
 
 // 100 new trials, and then 100 old ones and 100 lures.
 static Design study_then_test() {
-  Design design = with_repeat(plain({100, 100}, {gap(1, 0, 1), gap(2, 0, 1)}), "old", 100, {.source = 0});
+  Design design = with_repeat(design_of({100, 100}, {gap(1, 0, 1), gap(2, 0, 1)}), "old", 100, {.source = 0});
   std::swap(design.conditions[1], design.conditions[2]);
   return design;
 }
 
 // A filler, and 64 pictures that all come back at lags of 15 to 16.
-static Design narrow_lags() { return with_repeat(plain({1, 64}), "old", 64, {1, 15, 16}); }
+static Design narrow_lags() { return with_repeat(design_of({1, 64}), "old", 64, {1, 15, 16}); }
 
 // The 22 pictures at a lag of exactly 4 only fit if the 6 at lags of 3 to 5 fill their holes.
 static Design interlocking_lags() {
-  Design design = with_repeat(with_repeat(plain({22, 6}), "a", 22, {0, 4, 4}), "b", 6, {2, 3, 5});
+  Design design = with_repeat(with_repeat(design_of({22, 6}), "a", 22, {0, 4, 4}), "b", 6, {2, 3, 5});
   std::swap(design.conditions[1], design.conditions[2]);
   return design;
 }
@@ -81,14 +46,14 @@ static Design interlocking_lags() {
 // These were accepted with no breach before the search had phases. If they have to change, tell the
 // lab first.
 static void studies_under_way_keep_their_lists_and_audits() {
-  EXPECT(fingerprint(Study(with_seed(with_opener(plain({4, 18, 18}, {}, 10), 0), 7), 12)) == 5190973559780129237u);
+  EXPECT(fingerprint(Study(with_seed(with_opener(with_rests(design_of({4, 18, 18}), 10), 0), 7), 12)) == 5190973559780129237u);
   EXPECT(fingerprint(Study(with_seed(study_then_test(), 13), 2)) == 16378231260162593751u);
-  EXPECT(fingerprint(Study(with_seed(plain({60, 60}, {gap(1, 0, 1)}, 12), 7), 3)) == 1875542702109773765u);
+  EXPECT(fingerprint(Study(with_seed(with_rests(design_of({60, 60}, {gap(1, 0, 1)}), 12), 7), 3)) == 1875542702109773765u);
   EXPECT(fingerprint(Study(with_seed(with_opener(narrow_lags(), 0), 1), 3)) == 1238078183710939263u);
   EXPECT(fingerprint(Study(with_seed(interlocking_lags(), 0), 3)) == 205006944153127044u);
 
   // No condition has fewer trials than there are pauses, though they don't divide evenly.
-  Design paused = plain({3, 4, 4, 8});
+  Design paused = design_of({3, 4, 4, 8});
   paused.pauses_ms = {1000, 2000, 3000};
   EXPECT(fingerprint(Study(paused, 24)) == 6036604509119826921u);
 }
@@ -109,7 +74,7 @@ static std::string spelled(const trialorders_Participant &participant, const std
 }
 
 static void reshuffled_pauses_are_unchanged() {
-  Design design = with_seed(plain({1, 1, 1, 1, 1, 1}), 7);
+  Design design = with_seed(design_of({1, 1, 1, 1, 1, 1}), 7);
   design.pauses_ms = {1, 2, 3};
   Study study(design, 4);
   using Numbers = std::vector<int64_t>;
@@ -130,7 +95,7 @@ static void orders_with_interlocking_lags_are_unchanged() {
 }
 
 static void orders_in_preferred_phases_are_unchanged() {
-  Study study(with_seed(plain({60, 30, 30}, {preferred(gap(1, 0, 1)), preferred(gap(2, 0, 1))}, 12), 7), 2);
+  Study study(with_seed(with_rests(design_of({60, 30, 30}, {preferred(gap(1, 0, 1)), preferred(gap(2, 0, 1))}), 12), 7), 2);
   const std::string first(60, 's');
   auto lists = study.participants();
   EXPECT(spelled(lists[0], "stl") == first + "ttlltltttttlllltllttltlllttttlllltllttltttlltllttltltttllllt");
@@ -141,7 +106,7 @@ static void orders_in_preferred_phases_are_unchanged() {
 static void a_study_phase_can_come_before_a_test_phase() {
   for_seeds(20, [](uint64_t seed) {
     orders(with_seed(study_then_test(), seed));
-    EXPECT(orders(with_seed(plain({200, 200}, {gap(1, 0, 1)}), seed))[0] == runs({{0, 200}, {1, 200}}));
+    EXPECT(orders(with_seed(design_of({200, 200}, {gap(1, 0, 1)}), seed))[0] == runs({{0, 200}, {1, 200}}));
   });
 
   Study study(with_seed(study_then_test(), 7), 24);
@@ -169,9 +134,10 @@ static void phases_can_have_an_opener() {
   for_seeds(20, [](uint64_t seed) {
     auto expected = runs({{2, 80}, {1, 60}});
     for (int at = 0; at <= 125; at += 25) expected.insert(expected.begin() + at, 0);
-    EXPECT(orders(with_seed(with_opener(plain({6, 60, 80}, {gap(1, 2, 2)}, 25), 0), seed))[0] == expected);
+    Design one_order = with_rests(design_of({6, 60, 80}, {gap(1, 2, 2)}), 25);
+    EXPECT(orders(with_seed(with_opener(one_order, 0), seed))[0] == expected);
 
-    Design lures_first = with_repeat(plain({22, 160, 40}, {gap(3, 1, 2)}, 12), "old", 40, {2, 2, 12});
+    Design lures_first = with_repeat(with_rests(design_of({22, 160, 40}, {gap(3, 1, 2)}), 12), "old", 40, {2, 2, 12});
     orders(with_seed(with_opener(lures_first, 0), seed));
   });
 }
@@ -180,9 +146,7 @@ static void phases_can_have_an_opener() {
 // phases. So any list in phases keeps its rules. Some conditions repeat an earlier one at any lag, and
 // they're listed in any order. It may have rests, and a filler that opens each block.
 static Design phased_design(uint64_t seed) {
-  std::mt19937_64 random(seed);
-  auto draw = [&](int64_t low, int64_t high) -> int64_t { return low + random() % (high - low + 1); };
-
+  Dice draw(seed);
   std::vector<int64_t> phases;
   for (int64_t phase = draw(1, 3); phase >= 0; phase--) {
     for (int64_t i = draw(1, 2); i > 0; i--) phases.insert(phases.begin() + draw(0, phases.size()), phase);
@@ -194,7 +158,8 @@ static Design phased_design(uint64_t seed) {
   const bool has_opener = draw(0, 2) == 0;
   if (has_opener) trials.push_back(block ? (std::reduce(trials.begin(), trials.end()) - 1) / (block - 1) + 1 : 1);
 
-  Design design = with_seed(plain(trials, {}, block), seed);
+  Design design = with_seed(design_of(trials), seed);
+  if (block) design = with_rests(design, block);
   if (has_opener) design.opener = size;
   std::vector<bool> is_paired(size);
   for (int64_t late = 0; late < size; late++) {
@@ -216,23 +181,18 @@ static void any_design_in_phases_is_accepted(uint64_t seeds) {
 // Every list has just one right order, which the rests mustn't hide.
 static void rests_break_no_preferred_rule(uint64_t seeds) {
   for_seeds(seeds, [](uint64_t seed) {
-    for (const auto &order : orders(with_seed(plain({60, 60}, {preferred(gap(1, 0, 1))}, 12), seed), 24)) {
-      EXPECT(order == runs({{0, 60}, {1, 60}}));
-    }
+    Design equal = with_rests(design_of({60, 60}, {preferred(gap(1, 0, 1))}), 12);
+    for (const auto &order : orders(with_seed(equal, seed), 24)) EXPECT(order == runs({{0, 60}, {1, 60}}));
   });
 
-  for (const auto &order : orders(with_seed(plain({48, 160}, {preferred(gap(0, 1, 1))}, 16), 7), 12)) {
-    EXPECT(order == runs({{1, 160}, {0, 48}}));
-  }
+  Design unequal = with_rests(design_of({48, 160}, {preferred(gap(0, 1, 1))}), 16);
+  for (const auto &order : orders(with_seed(unequal, 7), 12)) EXPECT(order == runs({{1, 160}, {0, 48}}));
 }
 
-// The slowest tests only try a few seeds, unless the argument gives their number.
 // Draws an order of a few runs, forbids every pair that it doesn't have, and limits some conditions to
 // their longest run. So the rules can be kept, but whether the search finds out is partly luck.
 static Design tight_design(uint64_t seed) {
-  std::mt19937_64 random(seed);
-  auto draw = [&](int64_t low, int64_t high) -> int64_t { return low + random() % (high - low + 1); };
-
+  Dice draw(seed);
   const int64_t size = draw(6, 12);
   std::vector<int64_t> visits(size), trials(size), longest(size);
   std::iota(visits.begin(), visits.end(), 0);
@@ -249,7 +209,8 @@ static Design tight_design(uint64_t seed) {
     pairs.insert({{condition, condition}, {visits[at - (at > 0)], condition}});
   }
 
-  Design design = with_seed(plain(trials, {}, draw(0, 1) * draw(4, 12)), seed);
+  Design design = with_seed(design_of(trials), seed);
+  if (const int64_t block = draw(0, 1) * draw(4, 12)) design = with_rests(design, block);
   for (int64_t first = 0; first < size; first++) {
     if (draw(0, 1)) design.rules.push_back(max_run(first, longest[first]));
     for (int64_t second = 0; second < size; second++) {
@@ -265,9 +226,9 @@ static void rules_that_are_kept_if_required_are_kept_if_preferred(uint64_t seeds
     if (refusal(design) != "") return;
 
     // It's all of the rules, or about a half or a third of them.
-    std::mt19937_64 random(seed);
+    Dice draw(seed);
     for (Rule &rule : design.rules) {
-      if (random() % (seed % 3 + 1) == 0) rule = preferred(rule);
+      if (draw(0, seed % 3) == 0) rule = preferred(rule);
     }
 
     Study study(design, 2);
@@ -286,9 +247,7 @@ static void narrow_lags_are_accepted_with_any_seed() {
 // Draws one or two sets of pictures that all come back, at two lags that fit them into whole blocks,
 // and a filler or two. So the fillers can come first, and then one set after the other.
 static Design blocked_design(uint64_t seed) {
-  std::mt19937_64 random(seed);
-  auto draw = [&](int64_t low, int64_t high) -> int64_t { return low + random() % (high - low + 1); };
-
+  Dice draw(seed);
   std::vector<int64_t> trials{draw(1, 2)}, lengths;
   for (int64_t i = draw(1, 2); i > 0; i--) {
     lengths.push_back(draw(8, 24));
@@ -296,7 +255,7 @@ static Design blocked_design(uint64_t seed) {
     trials.push_back(lengths.back() * blocks + draw(0, blocks));
   }
 
-  Design design = with_seed(plain(trials), seed);
+  Design design = with_seed(design_of(trials), seed);
   if (draw(0, 1)) design.opener = 0;
   for (int64_t source = 1; source < std::ssize(trials); source++) {
     const int64_t lag = lengths[source - 1] - 1;
@@ -317,7 +276,7 @@ static int64_t blamed_rule(const std::string &error) {
 
 static void a_refusal_names_the_impossible_rule_with_any_seed(uint64_t seeds) {
   for_seeds(seeds, [](uint64_t seed) {
-    Design design = with_seed(with_repeat(plain({100}, {gap(1, 0, 1), max_run(0, 1000)}), "old", 100, {}), seed);
+    Design design = with_seed(with_repeat(design_of({100}, {gap(1, 0, 1), max_run(0, 1000)}), "old", 100, {}), seed);
     EXPECT(orders(design)[0] == runs({{0, 100}, {1, 100}}));
 
     design.rules.push_back(max_run(0, 50));
@@ -349,6 +308,7 @@ static void a_design_is_accepted_up_to_the_rule_that_is_blamed(uint64_t seeds) {
   });
 }
 
+// The slowest tests only try a few seeds, unless the argument gives their number.
 int main(int argc, char **argv) {
   const uint64_t slow_seeds = argc > 1 ? std::stoull(argv[1]) : 3;
   studies_under_way_keep_their_lists_and_audits();

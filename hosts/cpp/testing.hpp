@@ -1,9 +1,12 @@
 // What the C++ tests share.
 #pragma once
 
+#include <atomic>
 #include <bit>
 #include <cstdlib>
 #include <iostream>
+#include <random>
+#include <thread>
 
 #include "trialorders.hpp"
 
@@ -17,12 +20,56 @@ using namespace trialorders;
     }                                                                    \
   } while (false)
 
-inline Design design_of(const std::vector<int64_t> &trials) {
-  Design design{.rests = Rests{.every = 25, .ms = 30000}, .pauses_ms = {500, 1500}, .seed = 2027};
+// Draws whole numbers that a seed repeats. Both limits are included.
+class Dice {
+ public:
+  explicit Dice(uint64_t seed) : random_(seed) {}
+  int64_t operator()(int64_t low, int64_t high) { return low + random_() % (high - low + 1); }
+
+ private:
+  std::mt19937_64 random_;
+};
+
+// Calls `test` with each seed from 0, on a few threads.
+template <class Test>
+void for_seeds(uint64_t count, Test test) {
+  std::atomic<uint64_t> next = 0;
+  std::vector<std::jthread> threads;
+  for (int i = 0; i < 4; i++) {
+    threads.emplace_back([&] {
+      for (uint64_t seed = next++; seed < count; seed = next++) test(seed);
+    });
+  }
+}
+
+// Returns a design with a condition for each of these numbers of trials, and just enough pictures. It
+// has no rests or pauses.
+inline Design design_of(const std::vector<int64_t> &trials, std::vector<Rule> rules = {}) {
+  Design design{.rules = std::move(rules), .seed = 2027};
   for (int64_t count : trials) {
     design.conditions.push_back({.name = "c" + std::to_string(design.conditions.size()), .trials = count});
     for (int i = 0; i < count; i++) design.pictures.push_back({.name = std::to_string(design.pictures.size())});
   }
+  return design;
+}
+
+inline Design with_seed(Design design, uint64_t seed) {
+  design.seed = seed;
+  return design;
+}
+
+inline Design with_opener(Design design, int64_t opener) {
+  design.opener = opener;
+  return design;
+}
+
+inline Design with_rests(Design design, int64_t every) {
+  design.rests = Rests{.every = every, .ms = 30000};
+  return design;
+}
+
+inline Design with_pauses(Design design, std::vector<int64_t> pauses_ms = {500, 1500}) {
+  design.pauses_ms = std::move(pauses_ms);
   return design;
 }
 

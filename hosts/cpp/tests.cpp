@@ -3,11 +3,13 @@
 #include <cmath>
 #include <iostream>
 #include <numeric>
-#include <random>
 #include <set>
 #include <thread>
 
 #include "testing.hpp"
+
+// Like design_of, with a rest every 25 trials and two pauses.
+static Design timed_design(const std::vector<int64_t> &trials) { return with_pauses(with_rests(design_of(trials), 25)); }
 
 // Returns all that a participant's list says, in a form that can be compared.
 static std::vector<int64_t> contents(const trialorders_Participant &participant) {
@@ -19,7 +21,7 @@ static std::vector<int64_t> contents(const trialorders_Participant &participant)
 }
 
 static void each_condition_has_its_trials() {
-  Study study(design_of({30, 20, 7}), 4);
+  Study study(timed_design({30, 20, 7}), 4);
   EXPECT(study.participants().size() == 4);
   for (const auto &participant : study.participants()) {
     std::vector<int64_t> counts(3);
@@ -29,13 +31,13 @@ static void each_condition_has_its_trials() {
 }
 
 static void more_participants_leave_earlier_lists_alone() {
-  Design design = design_of({30, 20, 7});
+  Design design = timed_design({30, 20, 7});
   Study pilot(design, 3), full(design, 12);
   for (int i = 0; i < 3; i++) EXPECT(contents(pilot.participants()[i]) == contents(full.participants()[i]));
 }
 
 static void pictures_rotate_through_the_conditions() {
-  Study study(design_of({10, 10, 10}), 6);
+  Study study(timed_design({10, 10, 10}), 6);
   EXPECT(study.picture_use().size() == 3);
   for (const auto &use : study.picture_use()) {
     EXPECT(use.cycle == 3 && std::ranges::count(items(use.viewers), 2) == 30);
@@ -43,7 +45,7 @@ static void pictures_rotate_through_the_conditions() {
 }
 
 static void rests_and_pauses_are_inserted() {
-  Study study(design_of({30, 30}), 1);
+  Study study(timed_design({30, 30}), 1);
   int64_t at = 0, paused_ms = 0;
   for (const auto &trial : items(study.participants()[0].trials)) {
     EXPECT(trial.rest_ms.is_some == (at == 25 || at == 50));
@@ -55,9 +57,7 @@ static void rests_and_pauses_are_inserted() {
 }
 
 static void a_pause_that_is_listed_twice_comes_twice_as_often() {
-  Design design = design_of({6, 6});
-  design.pauses_ms = {1000, 1000, 4000};
-  design.seed = 7;
+  Design design = with_seed(with_pauses(design_of({6, 6}), {1000, 1000, 4000}), 7);
   Study study(design, 3);
   for (const auto &participant : study.participants()) {
     std::vector<std::multiset<int64_t>> pauses(2);
@@ -68,10 +68,8 @@ static void a_pause_that_is_listed_twice_comes_twice_as_often() {
 }
 
 static void a_rest_of_no_time_splits_a_pair_but_not_a_run() {
-  Design design = design_of({4});
-  design.rules = {preferred(max_run(0, 2))};
+  Design design = with_seed(design_of({4}, {preferred(max_run(0, 2))}), 7);
   design.rests = Rests{.every = 2, .ms = 0};
-  design.seed = 7;
   Study study(design, 1);
   const auto &participant = study.participants()[0];
   auto trials = items(participant.trials);
@@ -125,7 +123,7 @@ static const std::vector<Intent> intents = {
 
 static void lists_keep_just_the_rules_that_the_caller_wrote() {
   for (bool is_preferred : {false, true}) {
-    Design design = design_of({24, 10, 12, 8});
+    Design design = timed_design({24, 10, 12, 8});
     design.conditions[2].showings = 3;
     for (const Intent &intent : intents) design.rules.push_back(is_preferred ? preferred(intent.rule()) : intent.rule());
 
@@ -144,7 +142,7 @@ static void lists_keep_just_the_rules_that_the_caller_wrote() {
 
 static void each_kind_of_rule_is_required_unless_it_is_preferred() {
   // With one picture each, these trials can't keep any of the rules below.
-  Design design = design_of({1, 6});
+  Design design = timed_design({1, 6});
   design.conditions[1].showings = 6;
   for (auto kind : {Intent::MaxRun, Intent::Gap, Intent::PictureGap}) {
     Intent intent{.kind = kind, .condition = 1, .trials = 2, .later = 1};
@@ -186,7 +184,7 @@ static void pictures_follow_the_pools_and_showings_that_the_caller_wrote() {
 }
 
 static void every_bit_of_the_seed_matters() {
-  Design design = design_of({10, 10});
+  Design design = timed_design({10, 10});
   std::set lists{contents(Study(design, 1).participants()[0])};
   for (int bit = 0; bit < 64; bit++) {
     design.seed ^= uint64_t{1} << bit;
@@ -195,7 +193,7 @@ static void every_bit_of_the_seed_matters() {
 }
 
 static void an_impossible_rule_is_refused_or_itemized() {
-  Design design = design_of({3});
+  Design design = timed_design({3});
   design.rules = {picture_gap(0, 5), max_run(0, 2)};
   EXPECT(refusal(design) ==
          "found no order for participant 0 that keeps rules[1] and any required rules before it, "
@@ -208,18 +206,16 @@ static void an_impossible_rule_is_refused_or_itemized() {
 }
 
 static void bad_input_throws_and_the_program_goes_on() {
-  EXPECT(refusal(design_of({})) == "the design has no conditions");
-  EXPECT(refusal(design_of({4, -1})) == "\"c1\" needs at least one trial");
-  EXPECT(refusal(design_of({4}), -1) == "the number of participants is negative");
-  EXPECT(refusal(design_of({4}), int64_t{1} << 50) == "there isn't enough memory for the study");
+  EXPECT(refusal(timed_design({})) == "the design has no conditions");
+  EXPECT(refusal(timed_design({4, -1})) == "\"c1\" needs at least one trial");
+  EXPECT(refusal(timed_design({4}), -1) == "the number of participants is negative");
+  EXPECT(refusal(timed_design({4}), int64_t{1} << 50) == "there isn't enough memory for the study");
   EXPECT(refusal({.conditions = {{"not UTF-8 \xff", 1}}, .pictures = {{"a"}}}) != "");
-  EXPECT(refusal(design_of({4})) == "");
+  EXPECT(refusal(timed_design({4})) == "");
 }
 
 static void a_malformed_rule_is_named_before_any_search() {
-  Design design = design_of({3});
-  design.rules = {max_run(0, 2)};
-  design.seed = 7;
+  Design design = with_seed(design_of({3}, {max_run(0, 2)}), 7);
   EXPECT(Study(design, 0).participants().empty());
   EXPECT(refusal(design, 1).starts_with("found no order for participant 0 that keeps rules[0] "));
 
@@ -254,12 +250,12 @@ static void each_mistake_in_a_design_has_its_own_error() {
 
 static void a_study_outlives_its_design_and_can_be_moved() {
   std::vector<Study> studies;
-  for (int i = 0; i < 5; i++) studies.emplace_back(design_of({8, 8}), 1);
+  for (int i = 0; i < 5; i++) studies.emplace_back(timed_design({8, 8}), 1);
   EXPECT(contents(studies.front().participants()[0]) == contents(studies.back().participants()[0]));
 }
 
 static void threads_can_build_at_the_same_time() {
-  const Design design = design_of({30, 20, 7});
+  const Design design = timed_design({30, 20, 7});
   const auto expected = contents(Study(design, 8).participants()[7]);
   std::vector<std::jthread> threads;
   for (int i = 0; i < 4; i++) {
@@ -294,15 +290,14 @@ static void expect_balanced(const Design &design, int64_t participants) {
 }
 
 static void large_studies_are_balanced() {
-  Design longest = design_of(std::vector<int64_t>(8, 1250));
+  Design longest = timed_design(std::vector<int64_t>(8, 1250));
   for (int condition = 0; condition < 8; condition++) longest.rules.push_back(max_run(condition, 3));
   expect_balanced(longest, 20);
 
-  Design widest = design_of(std::vector<int64_t>(50, 50));
-  widest.rests = std::nullopt;
+  Design widest = with_pauses(design_of(std::vector<int64_t>(50, 50)));
   expect_balanced(widest, 2);
 
-  Design busiest = design_of({60, 60, 60, 60});
+  Design busiest = timed_design({60, 60, 60, 60});
   busiest.rules = {gap(0, 0, 2), gap(1, 2, 1)};
   expect_balanced(busiest, 1000);
 }
@@ -325,17 +320,14 @@ static void expect_drift_under(double limit, const Design &design, int64_t parti
 
 // Draws one of the designs that rule 6 in NOTES.md calls ordinary.
 static Design ordinary_design(uint64_t seed) {
-  std::mt19937_64 random(seed);
-  auto draw = [&](int64_t low, int64_t high) -> int64_t { return low + random() % (high - low + 1); };
-
+  Dice draw(seed);
   std::vector<int64_t> trials(draw(2, 6));
   for (int64_t &count : trials) count = draw(2, draw(0, 1) ? 100 : 12);
   const int64_t total = std::reduce(trials.begin(), trials.end());
 
-  Design design = design_of(trials);
-  design.seed = seed;
-  design.rests->every = draw(10, 70);
-  if (draw(0, 1)) design.rests = std::nullopt;
+  Design design = with_seed(with_pauses(design_of(trials)), seed);
+  const int64_t block = draw(10, 70);
+  if (draw(0, 1) == 0) design = with_rests(design, block);
   if (draw(0, 1)) return design;
 
   for (int64_t i = 0; i < std::ssize(trials); i++) {
@@ -347,33 +339,22 @@ static Design ordinary_design(uint64_t seed) {
 
 // Rule 6 holds a group to the limits that README.md gives.
 static void ordinary_groups_stay_near_their_fair_share() {
-  std::vector<std::jthread> threads;
-  for (uint64_t first = 1; first <= 4; first++) {
-    threads.emplace_back([first] {
-      for (uint64_t seed = first; seed <= 200; seed += 4) expect_drift_under(2, ordinary_design(seed), 48);
-    });
-  }
+  for_seeds(200, [](uint64_t seed) { expect_drift_under(2, ordinary_design(seed + 1), 48); });
 
-  auto without_rests = [](const std::vector<int64_t> &trials) {
-    Design design = design_of(trials);
-    design.rests = std::nullopt;
-    design.seed = 1;
-    return design;
-  };
-  expect_drift_under(1.5, without_rests({20, 20, 20}), 1000);
-  expect_drift_under(1.5, without_rests({60, 30, 10}), 1000);
-  expect_drift_under(2, without_rests({48, 9, 6}), 1000);
+  auto fixed = [](const std::vector<int64_t> &trials) { return with_seed(with_pauses(design_of(trials)), 1); };
+  expect_drift_under(1.5, fixed({20, 20, 20}), 1000);
+  expect_drift_under(1.5, fixed({60, 30, 10}), 1000);
+  expect_drift_under(2, fixed({48, 9, 6}), 1000);
 
   // These are the worst that a wider search found. Each has an ideal that's very nearly whole.
-  expect_drift_under(3, without_rests({10, 99}), 1000);
-  expect_drift_under(3, without_rests({54, 39, 47}), 500);
+  expect_drift_under(3, fixed({10, 99}), 1000);
+  expect_drift_under(3, fixed({54, 39, 47}), 500);
 }
 
-// Returns a design with one condition, "new", and no rests.
+// Returns a design with one condition, "new", and two pauses.
 static Design new_pictures(int64_t trials) {
-  Design design = design_of({trials});
+  Design design = with_pauses(design_of({trials}));
   design.conditions[0].name = "new";
-  design.rests = std::nullopt;
   return design;
 }
 
@@ -458,7 +439,7 @@ static void a_repeat_can_directly_follow_its_source() {
 
 static void long_lists_keep_their_lags() {
   for (Condition::Repeat repeat : {Condition::Repeat{1, 5, 15}, {.source = 1, .min_lag = 3}}) {
-    Design design = with_repeat(design_of({20000, 40000}), "old", 40000, repeat);
+    Design design = with_repeat(timed_design({20000, 40000}), "old", 40000, repeat);
     expect_true_repeats(design, Study(design, 1).participants()[0]);
   }
 }
@@ -497,8 +478,7 @@ static void expect_opened(const Design &design, int64_t participants, int64_t bl
 }
 
 static void each_block_begins_with_the_opener_that_the_caller_wrote() {
-  Design design = design_of({401, 99});
-  design.rests->every = 100;
+  Design design = with_pauses(with_rests(design_of({401, 99}), 100));
   for (int opener : {0, 1}) {
     design.opener = opener;
     expect_opened(design, 24, 5);
@@ -508,25 +488,20 @@ static void each_block_begins_with_the_opener_that_the_caller_wrote() {
 }
 
 static void ordinary_groups_stay_near_their_fair_share_with_an_opener() {
-  std::vector<std::jthread> threads;
-  for (uint64_t first = 1; first <= 4; first++) {
-    threads.emplace_back([first] {
-      for (uint64_t seed = first; seed <= 200; seed += 4) {
-        Design design = ordinary_design(seed);
-        design.opener = seed % design.conditions.size();
-        const int64_t total = design.pictures.size();
-        if (design.rests && design.conditions[*design.opener].trials * design.rests->every < total) {
-          EXPECT(refusal(design).ends_with("has fewer trials than there are blocks"));
-        } else {
-          expect_drift_under(2, design, 48);
-        }
-      }
-    });
-  }
+  for_seeds(200, [](uint64_t seed) {
+    Design design = ordinary_design(seed + 1);
+    design.opener = design.seed % design.conditions.size();
+    const int64_t total = design.pictures.size();
+    if (design.rests && design.conditions[*design.opener].trials * design.rests->every < total) {
+      EXPECT(refusal(design).ends_with("has fewer trials than there are blocks"));
+    } else {
+      expect_drift_under(2, design, 48);
+    }
+  });
 }
 
 static void long_lists_keep_their_opener_and_lags() {
-  Design design = with_repeat(design_of({4000, 48000}), "old", 48000, {.source = 1, .min_lag = 5, .max_lag = 15});
+  Design design = with_repeat(timed_design({4000, 48000}), "old", 48000, {.source = 1, .min_lag = 5, .max_lag = 15});
   for (int opener : {0, 1}) {
     design.opener = opener;
     expect_opened(design, 1, 4000);
@@ -536,7 +511,6 @@ static void long_lists_keep_their_opener_and_lags() {
 
 static void a_refusal_says_what_is_wrong_with_the_opener() {
   Design design = design_of({81, 20});
-  design.rests = std::nullopt;
   for (int opener : {2, -1}) {
     design.opener = opener;
     EXPECT(refusal(design) == "the opener isn't one of the conditions");
@@ -555,9 +529,7 @@ static void a_refusal_says_what_is_wrong_with_the_opener() {
 // These are README.md's examples, as they were before there were openers. If they have to change, tell
 // the lab first.
 static void designs_with_no_opener_keep_their_lists_and_audits() {
-  Design attention = design_of({20, 20});
-  attention.rules = {max_run(0, 4), preferred(max_run(1, 3))};
-  attention.rests->every = 10;
+  Design attention = with_rests(design_of({20, 20}, {max_run(0, 4), preferred(max_run(1, 3))}), 10);
   attention.pauses_ms = {1000, 1500};
   attention.seed = 7;
   EXPECT(fingerprint(Study(attention, 2)) == 16846749267072734407u);
