@@ -4,10 +4,12 @@ set -eu
 
 mkdir -p dist/hosts
 awk '/^```/ { file = "" } file { print >file } /^```cpp/ { file = "dist/hosts/readme" ++n ".cpp" }' README.md
-hosts/cpp/build.sh dist/hosts hosts/cpp/tests.cpp hosts/cpp/memory_study.cpp dist/hosts/readme[123].cpp
+hosts/cpp/build.sh dist/hosts hosts/cpp/tests.cpp hosts/cpp/pinned.cpp hosts/cpp/memory_study.cpp \
+  dist/hosts/readme[123].cpp
 cd dist/hosts
 
 ./tests
+./pinned
 
 ./memory_study 2 2027 >pilot.csv 2>pilot.audit
 ./memory_study 12 2027 >full.csv 2>full.audit

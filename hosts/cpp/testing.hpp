@@ -2,7 +2,6 @@
 #pragma once
 
 #include <atomic>
-#include <bit>
 #include <cstdlib>
 #include <iostream>
 #include <random>
@@ -79,6 +78,23 @@ inline Design with_repeat(Design design, const std::string &name, int64_t trials
   return design;
 }
 
+// 100 new trials, and then 100 old ones and 100 lures.
+inline Design study_then_test() {
+  Design design = with_repeat(design_of({100, 100}, {gap(1, 0, 1), gap(2, 0, 1)}), "old", 100, {.source = 0});
+  std::swap(design.conditions[1], design.conditions[2]);
+  return design;
+}
+
+// A filler, and 64 pictures that all come back at lags of 15 to 16.
+inline Design narrow_lags() { return with_repeat(design_of({1, 64}), "old", 64, {1, 15, 16}); }
+
+// The 22 pictures at a lag of exactly 4 only fit if the 6 at lags of 3 to 5 fill their holes.
+inline Design interlocking_lags() {
+  Design design = with_repeat(with_repeat(design_of({22, 6}), "a", 22, {0, 4, 4}), "b", 6, {2, 3, 5});
+  std::swap(design.conditions[1], design.conditions[2]);
+  return design;
+}
+
 // Returns why the design is refused, or nothing if it isn't.
 inline std::string refusal(const Design &design, int64_t participants = 1) {
   try {
@@ -87,37 +103,4 @@ inline std::string refusal(const Design &design, int64_t participants = 1) {
   } catch (const Error &error) {
     return error.what();
   }
-}
-
-// Returns a hash of every list and audit in a study.
-inline uint64_t fingerprint(const Study &study) {
-  uint64_t hash = 0;
-  auto add = [&](auto... numbers) {
-    ((hash = std::rotl(hash ^ std::bit_cast<uint64_t>(static_cast<double>(numbers)), 23) * 0x100000001b3), ...);
-  };
-  auto add_balance = [&](const trialorders_Balance &balance) {
-    for (const auto &pairs : {balance.pairs, balance.imbalances}) {
-      for (const auto &pair : items(pairs)) add(pair.first, pair.second, pair.count, pair.ideal, pair.fit);
-    }
-  };
-
-  for (const auto &participant : study.participants()) {
-    for (const auto &trial : items(participant.trials)) {
-      add(trial.condition, trial.picture, trial.pause_ms);
-      if (trial.rest_ms.is_some) add(trial.rest_ms.value);
-      if (trial.first_showing.is_some) add(trial.first_showing.value);
-    }
-    for (const auto &tally : items(participant.tallies)) {
-      add(tally.trials, tally.mean_pause_ms);
-      if (tally.lags.is_some) add(tally.lags.value.least, tally.lags.value.greatest, tally.lags.value.mean);
-    }
-    for (const auto &breach : items(participant.breaches)) add(breach.rule, breach.trial);
-    add_balance(participant.balance);
-  }
-  add_balance(study.balance());
-  for (const auto &use : study.picture_use()) {
-    add(use.cycle);
-    for (int64_t viewers : items(use.viewers)) add(viewers);
-  }
-  return hash;
 }

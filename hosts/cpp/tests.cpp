@@ -526,21 +526,6 @@ static void a_refusal_says_what_is_wrong_with_the_opener() {
   EXPECT(refusal(design) == "the opener \"new\" is alone in the last block, so its pictures can't all come back");
 }
 
-// These are README.md's examples, as they were before there were openers. If they have to change, tell
-// the lab first.
-static void designs_with_no_opener_keep_their_lists_and_audits() {
-  Design attention = with_rests(design_of({20, 20}, {max_run(0, 4), preferred(max_run(1, 3))}), 10);
-  attention.pauses_ms = {1000, 1500};
-  attention.seed = 7;
-  EXPECT(fingerprint(Study(attention, 2)) == 16846749267072734407u);
-
-  Design recognition = with_repeat(new_pictures(120), "soon", 40, {.source = 0, .min_lag = 2, .max_lag = 8});
-  recognition = with_repeat(recognition, "late", 40, {.source = 0, .min_lag = 20, .max_lag = 40});
-  recognition.rules = {max_run(1, 3), max_run(2, 3)};
-  recognition.seed = 7;
-  EXPECT(fingerprint(Study(recognition, 24)) == 6042589413890029365u);
-}
-
 int main() {
   each_condition_has_its_trials();
   more_participants_leave_earlier_lists_alone();
@@ -569,5 +554,4 @@ int main() {
   ordinary_groups_stay_near_their_fair_share_with_an_opener();
   long_lists_keep_their_opener_and_lags();
   a_refusal_says_what_is_wrong_with_the_opener();
-  designs_with_no_opener_keep_their_lists_and_audits();
 }
