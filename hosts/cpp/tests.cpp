@@ -20,6 +20,8 @@ static std::vector<int64_t> contents(const trialorders_Participant &participant)
   return numbers;
 }
 
+// ---- Trials and pictures ----
+
 static void each_condition_has_its_trials() {
   Study study(timed_design({30, 20, 7}), 4);
   EXPECT(study.participants().size() == 4);
@@ -30,12 +32,6 @@ static void each_condition_has_its_trials() {
   }
 }
 
-static void more_participants_leave_earlier_lists_alone() {
-  Design design = timed_design({30, 20, 7});
-  Study pilot(design, 3), full(design, 12);
-  for (int i = 0; i < 3; i++) EXPECT(contents(pilot.participants()[i]) == contents(full.participants()[i]));
-}
-
 static void pictures_rotate_through_the_conditions() {
   Study study(timed_design({10, 10, 10}), 6);
   EXPECT(study.picture_use().size() == 3);
@@ -43,6 +39,30 @@ static void pictures_rotate_through_the_conditions() {
     EXPECT(use.cycle == 3 && std::ranges::count(items(use.viewers), 2) == 30);
   }
 }
+
+static void pictures_follow_the_pools_and_showings_that_the_caller_wrote() {
+  Design design{.conditions = {{.name = "once", .trials = 3, .pool = "faces"},
+                               {.name = "thrice", .trials = 6, .pool = "houses", .showings = 3},
+                               {.name = "twice", .trials = 8, .pool = "faces", .showings = 2}}};
+  for (int i = 0; i < 17; i++) design.pictures.push_back({std::to_string(i), i % 3 ? "faces" : "houses"});
+
+  Study study(design, 4);
+  std::vector viewers(3, std::vector<int64_t>(17));
+  for (const auto &participant : study.participants()) {
+    auto list = items(participant.trials);
+    std::set<int64_t> seen;
+    for (const auto &trial : list) {
+      const Condition &condition = design.conditions.at(trial.condition);
+      EXPECT(design.pictures.at(trial.picture).pool == condition.pool);
+      EXPECT(std::ranges::count(list, trial.picture, &trialorders_Trial::picture) == condition.showings);
+      for (const auto &other : list) EXPECT(other.picture != trial.picture || other.condition == trial.condition);
+      if (seen.insert(trial.picture).second) viewers[trial.condition][trial.picture]++;
+    }
+  }
+  for (int i = 0; i < 3; i++) EXPECT(std::ranges::equal(items(study.picture_use()[i].viewers), viewers[i]));
+}
+
+// ---- Rests and pauses ----
 
 static void rests_and_pauses_are_inserted() {
   Study study(timed_design({30, 30}), 1);
@@ -83,6 +103,25 @@ static void a_rest_of_no_time_splits_a_pair_but_not_a_run() {
   auto pairs = items(participant.balance.pairs);
   EXPECT(pairs.size() == 1 && pairs[0].count == 2 && pairs[0].ideal == 2);
 }
+
+// ---- Seeds and participants ----
+
+static void more_participants_leave_earlier_lists_alone() {
+  Design design = timed_design({30, 20, 7});
+  Study pilot(design, 3), full(design, 12);
+  for (int i = 0; i < 3; i++) EXPECT(contents(pilot.participants()[i]) == contents(full.participants()[i]));
+}
+
+static void every_bit_of_the_seed_matters() {
+  Design design = timed_design({10, 10});
+  std::set lists{contents(Study(design, 1).participants()[0])};
+  for (int bit = 0; bit < 64; bit++) {
+    design.seed ^= uint64_t{1} << bit;
+    EXPECT(lists.insert(contents(Study(design, 1).participants()[0])).second);
+  }
+}
+
+// ---- Spacing rules ----
 
 // A rule as the caller means it. Lists are judged by these numbers, and never by reading back a
 // Rule, which would share any slip that the header made in filling it.
@@ -161,37 +200,6 @@ static void each_kind_of_rule_is_required_unless_it_is_preferred() {
   }
 }
 
-static void pictures_follow_the_pools_and_showings_that_the_caller_wrote() {
-  Design design{.conditions = {{.name = "once", .trials = 3, .pool = "faces"},
-                               {.name = "thrice", .trials = 6, .pool = "houses", .showings = 3},
-                               {.name = "twice", .trials = 8, .pool = "faces", .showings = 2}}};
-  for (int i = 0; i < 17; i++) design.pictures.push_back({std::to_string(i), i % 3 ? "faces" : "houses"});
-
-  Study study(design, 4);
-  std::vector viewers(3, std::vector<int64_t>(17));
-  for (const auto &participant : study.participants()) {
-    auto list = items(participant.trials);
-    std::set<int64_t> seen;
-    for (const auto &trial : list) {
-      const Condition &condition = design.conditions.at(trial.condition);
-      EXPECT(design.pictures.at(trial.picture).pool == condition.pool);
-      EXPECT(std::ranges::count(list, trial.picture, &trialorders_Trial::picture) == condition.showings);
-      for (const auto &other : list) EXPECT(other.picture != trial.picture || other.condition == trial.condition);
-      if (seen.insert(trial.picture).second) viewers[trial.condition][trial.picture]++;
-    }
-  }
-  for (int i = 0; i < 3; i++) EXPECT(std::ranges::equal(items(study.picture_use()[i].viewers), viewers[i]));
-}
-
-static void every_bit_of_the_seed_matters() {
-  Design design = timed_design({10, 10});
-  std::set lists{contents(Study(design, 1).participants()[0])};
-  for (int bit = 0; bit < 64; bit++) {
-    design.seed ^= uint64_t{1} << bit;
-    EXPECT(lists.insert(contents(Study(design, 1).participants()[0])).second);
-  }
-}
-
 static void an_impossible_rule_is_refused_or_itemized() {
   Design design = timed_design({3});
   design.rules = {picture_gap(0, 5), max_run(0, 2)};
@@ -205,63 +213,7 @@ static void an_impossible_rule_is_refused_or_itemized() {
   EXPECT(breaches.size() == 1 && breaches[0].rule == 1 && breaches[0].trial == 2);
 }
 
-static void bad_input_throws_and_the_program_goes_on() {
-  EXPECT(refusal(timed_design({})) == "the design has no conditions");
-  EXPECT(refusal(timed_design({4, -1})) == "\"c1\" needs at least one trial");
-  EXPECT(refusal(timed_design({4}), -1) == "the number of participants is negative");
-  EXPECT(refusal(timed_design({4}), int64_t{1} << 50) == "there isn't enough memory for the study");
-  EXPECT(refusal({.conditions = {{"not UTF-8 \xff", 1}}, .pictures = {{"a"}}}) != "");
-  EXPECT(refusal(timed_design({4})) == "");
-}
-
-static void a_malformed_rule_is_named_before_any_search() {
-  Design design = with_seed(design_of({3}, {max_run(0, 2)}), 7);
-  EXPECT(Study(design, 0).participants().empty());
-  EXPECT(refusal(design, 1).starts_with("found no order for participant 0 that keeps rules[0] "));
-
-  design.rules.push_back(max_run(5, 1));
-  for (int participants : {0, 1}) {
-    EXPECT(refusal(design, participants) == "rules[1] has to name existing conditions, and at least one trial");
-  }
-}
-
-static void each_mistake_in_a_design_has_its_own_error() {
-  auto refusal_after = [](auto change) {
-    Design design{.conditions = {{"A", 4, "p"}}, .pictures = {{"w", "p"}, {"x", "p"}, {"y", "p"}, {"z", "p"}}, .seed = 7};
-    change(design);
-    return refusal(design);
-  };
-  EXPECT(refusal_after([](Design &) {}) == "");
-  EXPECT(refusal_after([](Design &design) { design.conditions.push_back({"A", 4, "p"}); }) ==
-         "two conditions are named \"A\"");
-  EXPECT(refusal_after([](Design &design) { design.pictures[0].name = "x"; }) == "two pictures are named \"x\"");
-  EXPECT(refusal_after([](Design &design) { design.conditions[0].showings = 3; }) ==
-         "the showings of \"A\" must be positive, and divide its trials");
-  EXPECT(refusal_after([](Design &design) { design.pictures.push_back({"v", "q"}); }) ==
-         "no condition uses the pictures in pool \"q\"");
-  EXPECT(refusal_after([](Design &design) {
-           design.conditions[0].trials = 1;
-           design.pictures.clear();
-         }) == "pool \"p\" needs 1 picture, and has 0");
-  EXPECT(refusal_after([](Design &design) { design.rests = Rests{.every = 0, .ms = 1000}; }) ==
-         "there has to be at least one trial between rests");
-  EXPECT(refusal_after([](Design &design) { design.pauses_ms = {-1}; }) == "a rest or a pause has a negative length");
-}
-
-static void a_study_outlives_its_design_and_can_be_moved() {
-  std::vector<Study> studies;
-  for (int i = 0; i < 5; i++) studies.emplace_back(timed_design({8, 8}), 1);
-  EXPECT(contents(studies.front().participants()[0]) == contents(studies.back().participants()[0]));
-}
-
-static void threads_can_build_at_the_same_time() {
-  const Design design = timed_design({30, 20, 7});
-  const auto expected = contents(Study(design, 8).participants()[7]);
-  std::vector<std::jthread> threads;
-  for (int i = 0; i < 4; i++) {
-    threads.emplace_back([&] { EXPECT(contents(Study(design, 8).participants()[7]) == expected); });
-  }
-}
+// ---- Balance ----
 
 // Counts the pairs here, and expects the audit to agree and every count to be within one of its ideal.
 static void expect_balanced(const Design &design, int64_t participants) {
@@ -350,6 +302,21 @@ static void ordinary_groups_stay_near_their_fair_share() {
   expect_drift_under(3, fixed({10, 99}), 1000);
   expect_drift_under(3, fixed({54, 39, 47}), 500);
 }
+
+static void ordinary_groups_stay_near_their_fair_share_with_an_opener() {
+  for_seeds(200, [](uint64_t seed) {
+    Design design = ordinary_design(seed + 1);
+    design.opener = design.seed % design.conditions.size();
+    const int64_t total = design.pictures.size();
+    if (design.rests && design.conditions[*design.opener].trials * design.rests->every < total) {
+      EXPECT(refusal(design).ends_with("has fewer trials than there are blocks"));
+    } else {
+      expect_drift_under(2, design, 48);
+    }
+  });
+}
+
+// ---- Repeats ----
 
 // Returns a design with one condition, "new", and two pauses.
 static Design new_pictures(int64_t trials) {
@@ -444,26 +411,7 @@ static void long_lists_keep_their_lags() {
   }
 }
 
-static void a_refusal_names_the_repeat_source_or_rule_at_fault() {
-  Design design = with_repeat(new_pictures(10), "old", 6, {.source = 0});
-  EXPECT(refusal(with_repeat(design, "odd", 5, {.source = 0})) == "\"new\" has fewer trials than its repeats have together");
-  for (int source : {1, 2, 3}) {
-    EXPECT(refusal(with_repeat(design, "odd", 2, {.source = source})) ==
-           "\"odd\" has to repeat an existing condition that isn't a repeat");
-  }
-  for (int min_lag : {-1, 5}) {
-    EXPECT(refusal(with_repeat(design, "odd", 2, {.min_lag = min_lag, .max_lag = 4})) ==
-           "the least lag of \"odd\" is negative, or above its greatest");
-  }
-  EXPECT(refusal(with_repeat(new_pictures(2), "old", 2, {.min_lag = 2, .max_lag = 2})) ==
-         "found no order that keeps the lags of \"old\" and of any repeats before it, "
-         "which may be impossible, though another seed may help");
-
-  design.rules = {preferred(picture_gap(0, 2))};
-  EXPECT(refusal(design) == "rules[0] is a picture gap on a source or a repeat, where the lags do that job");
-  design.conditions[0].showings = 2;
-  EXPECT(refusal(design) == "the showings of \"old\" and of its source must be 1");
-}
+// ---- Openers ----
 
 // Expects the opener in each list's first trial, and in each one after a rest.
 static void expect_opened(const Design &design, int64_t participants, int64_t blocks) {
@@ -487,19 +435,6 @@ static void each_block_begins_with_the_opener_that_the_caller_wrote() {
   }
 }
 
-static void ordinary_groups_stay_near_their_fair_share_with_an_opener() {
-  for_seeds(200, [](uint64_t seed) {
-    Design design = ordinary_design(seed + 1);
-    design.opener = design.seed % design.conditions.size();
-    const int64_t total = design.pictures.size();
-    if (design.rests && design.conditions[*design.opener].trials * design.rests->every < total) {
-      EXPECT(refusal(design).ends_with("has fewer trials than there are blocks"));
-    } else {
-      expect_drift_under(2, design, 48);
-    }
-  });
-}
-
 static void long_lists_keep_their_opener_and_lags() {
   Design design = with_repeat(timed_design({4000, 48000}), "old", 48000, {.source = 1, .min_lag = 5, .max_lag = 15});
   for (int opener : {0, 1}) {
@@ -507,6 +442,72 @@ static void long_lists_keep_their_opener_and_lags() {
     expect_opened(design, 1, 4000);
     expect_true_repeats(design, Study(design, 1).participants()[0]);
   }
+}
+
+// ---- Errors ----
+
+static void bad_input_throws_and_the_program_goes_on() {
+  EXPECT(refusal(timed_design({})) == "the design has no conditions");
+  EXPECT(refusal(timed_design({4, -1})) == "\"c1\" needs at least one trial");
+  EXPECT(refusal(timed_design({4}), -1) == "the number of participants is negative");
+  EXPECT(refusal(timed_design({4}), int64_t{1} << 50) == "there isn't enough memory for the study");
+  EXPECT(refusal({.conditions = {{"not UTF-8 \xff", 1}}, .pictures = {{"a"}}}) != "");
+  EXPECT(refusal(timed_design({4})) == "");
+}
+
+static void each_mistake_in_a_design_has_its_own_error() {
+  auto refusal_after = [](auto change) {
+    Design design{.conditions = {{"A", 4, "p"}}, .pictures = {{"w", "p"}, {"x", "p"}, {"y", "p"}, {"z", "p"}}, .seed = 7};
+    change(design);
+    return refusal(design);
+  };
+  EXPECT(refusal_after([](Design &) {}) == "");
+  EXPECT(refusal_after([](Design &design) { design.conditions.push_back({"A", 4, "p"}); }) ==
+         "two conditions are named \"A\"");
+  EXPECT(refusal_after([](Design &design) { design.pictures[0].name = "x"; }) == "two pictures are named \"x\"");
+  EXPECT(refusal_after([](Design &design) { design.conditions[0].showings = 3; }) ==
+         "the showings of \"A\" must be positive, and divide its trials");
+  EXPECT(refusal_after([](Design &design) { design.pictures.push_back({"v", "q"}); }) ==
+         "no condition uses the pictures in pool \"q\"");
+  EXPECT(refusal_after([](Design &design) {
+           design.conditions[0].trials = 1;
+           design.pictures.clear();
+         }) == "pool \"p\" needs 1 picture, and has 0");
+  EXPECT(refusal_after([](Design &design) { design.rests = Rests{.every = 0, .ms = 1000}; }) ==
+         "there has to be at least one trial between rests");
+  EXPECT(refusal_after([](Design &design) { design.pauses_ms = {-1}; }) == "a rest or a pause has a negative length");
+}
+
+static void a_malformed_rule_is_named_before_any_search() {
+  Design design = with_seed(design_of({3}, {max_run(0, 2)}), 7);
+  EXPECT(Study(design, 0).participants().empty());
+  EXPECT(refusal(design, 1).starts_with("found no order for participant 0 that keeps rules[0] "));
+
+  design.rules.push_back(max_run(5, 1));
+  for (int participants : {0, 1}) {
+    EXPECT(refusal(design, participants) == "rules[1] has to name existing conditions, and at least one trial");
+  }
+}
+
+static void a_refusal_names_the_repeat_source_or_rule_at_fault() {
+  Design design = with_repeat(new_pictures(10), "old", 6, {.source = 0});
+  EXPECT(refusal(with_repeat(design, "odd", 5, {.source = 0})) == "\"new\" has fewer trials than its repeats have together");
+  for (int source : {1, 2, 3}) {
+    EXPECT(refusal(with_repeat(design, "odd", 2, {.source = source})) ==
+           "\"odd\" has to repeat an existing condition that isn't a repeat");
+  }
+  for (int min_lag : {-1, 5}) {
+    EXPECT(refusal(with_repeat(design, "odd", 2, {.min_lag = min_lag, .max_lag = 4})) ==
+           "the least lag of \"odd\" is negative, or above its greatest");
+  }
+  EXPECT(refusal(with_repeat(new_pictures(2), "old", 2, {.min_lag = 2, .max_lag = 2})) ==
+         "found no order that keeps the lags of \"old\" and of any repeats before it, "
+         "which may be impossible, though another seed may help");
+
+  design.rules = {preferred(picture_gap(0, 2))};
+  EXPECT(refusal(design) == "rules[0] is a picture gap on a source or a repeat, where the lags do that job");
+  design.conditions[0].showings = 2;
+  EXPECT(refusal(design) == "the showings of \"old\" and of its source must be 1");
 }
 
 static void a_refusal_says_what_is_wrong_with_the_opener() {
@@ -526,32 +527,57 @@ static void a_refusal_says_what_is_wrong_with_the_opener() {
   EXPECT(refusal(design) == "the opener \"new\" is alone in the last block, so its pictures can't all come back");
 }
 
+// ---- The Study class ----
+
+static void a_study_outlives_its_design_and_can_be_moved() {
+  std::vector<Study> studies;
+  for (int i = 0; i < 5; i++) studies.emplace_back(timed_design({8, 8}), 1);
+  EXPECT(contents(studies.front().participants()[0]) == contents(studies.back().participants()[0]));
+}
+
+static void threads_can_build_at_the_same_time() {
+  const Design design = timed_design({30, 20, 7});
+  const auto expected = contents(Study(design, 8).participants()[7]);
+  std::vector<std::jthread> threads;
+  for (int i = 0; i < 4; i++) {
+    threads.emplace_back([&] { EXPECT(contents(Study(design, 8).participants()[7]) == expected); });
+  }
+}
+
 int main() {
   each_condition_has_its_trials();
-  more_participants_leave_earlier_lists_alone();
   pictures_rotate_through_the_conditions();
+  pictures_follow_the_pools_and_showings_that_the_caller_wrote();
+
   rests_and_pauses_are_inserted();
   a_pause_that_is_listed_twice_comes_twice_as_often();
   a_rest_of_no_time_splits_a_pair_but_not_a_run();
+
+  more_participants_leave_earlier_lists_alone();
+  every_bit_of_the_seed_matters();
+
   lists_keep_just_the_rules_that_the_caller_wrote();
   each_kind_of_rule_is_required_unless_it_is_preferred();
-  pictures_follow_the_pools_and_showings_that_the_caller_wrote();
-  every_bit_of_the_seed_matters();
   an_impossible_rule_is_refused_or_itemized();
-  bad_input_throws_and_the_program_goes_on();
-  a_malformed_rule_is_named_before_any_search();
-  each_mistake_in_a_design_has_its_own_error();
-  a_study_outlives_its_design_and_can_be_moved();
-  threads_can_build_at_the_same_time();
+
   large_studies_are_balanced();
   ordinary_groups_stay_near_their_fair_share();
+  ordinary_groups_stay_near_their_fair_share_with_an_opener();
+
   new_and_old_pictures_are_balanced();
   a_source_can_have_two_repeats();
   a_repeat_can_directly_follow_its_source();
   long_lists_keep_their_lags();
-  a_refusal_names_the_repeat_source_or_rule_at_fault();
+
   each_block_begins_with_the_opener_that_the_caller_wrote();
-  ordinary_groups_stay_near_their_fair_share_with_an_opener();
   long_lists_keep_their_opener_and_lags();
+
+  bad_input_throws_and_the_program_goes_on();
+  each_mistake_in_a_design_has_its_own_error();
+  a_malformed_rule_is_named_before_any_search();
+  a_refusal_names_the_repeat_source_or_rule_at_fault();
   a_refusal_says_what_is_wrong_with_the_opener();
+
+  a_study_outlives_its_design_and_can_be_moved();
+  threads_can_build_at_the_same_time();
 }
