@@ -52,7 +52,7 @@ test "conditions whose pairs divide evenly never leave the group uneven" (
   for count in 1..=20 { expect drift_after(study, count).all(is_under_one) }
 }
 
-// The lab has chosen to keep these lists despite their drift, as NOTES.md records.
+// The lab has chosen to keep these lists despite their drift, which is among README.md's limits.
 test "these groups are uneven only when no balanced list could mend them, and by less than two" {
   set_time_limit(120s)
   trials = each([60, 30, 10], [48, 9, 6], [20, 20, 20])
