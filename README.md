@@ -161,7 +161,7 @@ The numbers here were measured, and aren't guaranteed.
 - If every picture comes back and there are no other conditions, each list has one more "new then old" than "old then new". So with no opener, the group gets uneven as it grows. With 100 of each and 24 participants, "old then new" has 1,176 for an ideal of 1,194.
 
 ### Ideals can be out of any list's reach
-The ideals allow only for forbidden pairs, so under tight rules or lags even the best list can be `uneven`.
+The ideals allow only for forbidden pairs, so under tight rules or lags even the best list can be `uneven`. Wider lags, or pictures that are shown once, make balance easier to reach.
 - A preferred rule sets the ideals even if it can't be kept. With conditions of 80 and 20 trials and `preferred(max_run(0, 1))`, each mixed pair has an ideal of 49.5, but can occur only 20 times.
 - An opener and an exact lag can rule out a pair that still has an ideal. With a rest every 10 trials, another condition's repeat at a lag of exactly 10 can never follow an opening trial.
 - With rests and a lag of 0, the only possible list can be uneven. With 100 new trials, 100 old ones and a rest every 10, "new then old" has to be 100, and its ideal is 90.

@@ -66,7 +66,7 @@ fn loosen_repeats(design: Design, phases: [Int?]) -> Design {
   loose
 }
 
-// Adds those of the loosened repeats, which `weave` no longer would.
+// `weave` takes a loosened repeat for a plain condition, so its first showings are added here.
 fn Phasing.add_first_showings(self, design: Design, items: [Stimulus]) -> List<Stimulus> {
   var trials = List<Stimulus>()
   for item in items {

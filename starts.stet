@@ -10,8 +10,8 @@ import ./spacing { Rule, Spacing }
 import ./trial { Stimulus }
 import ./weave { weave }
 
-// A design is hard if its first participant got no valid order from the usual starts. Those are
-// slow to fail, so the later participants skip them.
+// A design is hard if its first participant got no valid order from the usual starts, with or
+// without its rests. Those are slow to fail, so the later participants skip them.
 pub data Found { order: List<Stimulus> = [], is_hard: Bool = false }
 
 // In a short list, no move may lead from one valid order to a better one. So the search starts

@@ -81,7 +81,8 @@ static void orders_with_interlocking_lags_are_unchanged() {
 }
 
 static void orders_in_preferred_phases_are_unchanged() {
-  Study study(with_seed(with_rests(design_of({60, 30, 30}, {preferred(gap(1, 0, 1)), preferred(gap(2, 0, 1))}), 12), 7), 2);
+  Design design = design_of({60, 30, 30}, {preferred(gap(1, 0, 1)), preferred(gap(2, 0, 1))});
+  Study study(with_seed(with_rests(design, 12), 7), 2);
   const std::string first(60, 's');
   auto lists = study.participants();
   EXPECT(spelled(lists[0], "stl") == first + "ttlltltttttlllltllttltlllttttlllltllttltttlltllttltltttllllt");

@@ -9,7 +9,9 @@
 #include "testing.hpp"
 
 // Like design_of, with a rest every 25 trials and two pauses.
-static Design timed_design(const std::vector<int64_t> &trials) { return with_pauses(with_rests(design_of(trials), 25)); }
+static Design timed_design(const std::vector<int64_t> &trials) {
+  return with_pauses(with_rests(design_of(trials), 25));
+}
 
 // Returns all that a participant's list says, in a form that can be compared.
 static std::vector<int64_t> contents(const trialorders_Participant &participant) {
@@ -457,7 +459,8 @@ static void bad_input_throws_and_the_program_goes_on() {
 
 static void each_mistake_in_a_design_has_its_own_error() {
   auto refusal_after = [](auto change) {
-    Design design{.conditions = {{"A", 4, "p"}}, .pictures = {{"w", "p"}, {"x", "p"}, {"y", "p"}, {"z", "p"}}, .seed = 7};
+    Design design{.conditions = {{"A", 4, "p"}}, .seed = 7};
+    for (const char *name : {"w", "x", "y", "z"}) design.pictures.push_back({name, "p"});
     change(design);
     return refusal(design);
   };
